@@ -1,0 +1,67 @@
+// These tests run the real main on a simulated network and clock.
+import server/scenarios { checkpoint, send_sigterm, udp_connect_to, wait, write_bytes }
+
+with scenarios
+
+fn with_server(time_scale: Str, scenario: fn()) {
+  scenarios.run(main, settings: ["--listen", "127.0.0.1:8090", "--time-scale", time_scale], () => {
+    udp_connect_to("ann", 8090)
+    scenario()
+  })
+}
+
+// Returns the reply, which is empty if none came.
+fn send(caller: Str, datagram: [u8]) -> Text {
+  write_bytes(caller, datagram, 100ms).bytes().utf8_lossy()
+}
+
+// Returns the rest of the status line that begins with `name`.
+fn status(name: Str) -> Text {
+  reply = send("ann", "0 status")
+  line = reply.lines().first_where(each => each.starts_with("{name} ")) else panic("no such line")
+  line.trim_prefix("{name} ")
+}
+
+test "simulated time passes at the chosen scale" {
+  with_server("10", () => {
+    before = status("time").to_int() else panic("not a number")
+    wait(60s)
+    after = status("time").to_int() else panic("not a number")
+    expect 600 <= after - before <= 602
+  })
+}
+
+test "a paused machine moves only by skips" {
+  with_server("0", () => {
+    wait(60s)
+    expect send("ann", "1 skip 90\n") == "ok 1\n"
+    expect status("time") == "90"
+  })
+}
+
+test "a malformed request is refused by its number" {
+  with_server("0", () => {
+    expect send("ann", "1") == "error 1 unknown_command\n"
+    expect send("ann", "2 dance") == "error 2 unknown_command\n"
+    expect send("ann", "3 skip 86401") == "error 3 bad_arguments\n"
+    expect send("ann", "4 status please") == "error 4 bad_arguments\n"
+  })
+}
+
+test "a datagram that isn't a request gets no reply" {
+  with_server("0", () => {
+    for text in ["status", "ok 1\n", "error 1 unknown_command\n", "-1 status"] {
+      expect send("ann", text) == ""
+    }
+
+    expect send("ann", ['1', ' ', 0xff]) == ""
+  })
+}
+
+test "the server stops at once when it's told to" {
+  with_server("60", () => {
+    since = checkpoint()
+    send_sigterm()
+    expect since.exit_codes() == [0] and checkpoint().at - since.at < 1000
+  })
+}

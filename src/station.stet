@@ -1,0 +1,43 @@
+// The server's state: one machine, kept in step with real time, that answers requests.
+
+import ./machine { Machine }
+import ./panel
+import ./request { Request }
+
+// Simulated seconds in each real second.
+pub type TimeScale = Int where 0 <= it <= 3600
+
+pub type Station {
+  machine: Machine,
+  time_scale: TimeScale,
+  started: MonotonicTime,
+  paced_seconds: Int = 0,  // simulated because real time passed, and not by a skip
+}
+
+pub fn Station.new(time_scale: TimeScale, now: MonotonicTime) -> Station {
+  Station { machine: Machine(), time_scale, started: now }
+}
+
+// After the process has been suspended, the backlog is worked off over several calls, so that
+// none of them holds the server for long.
+pub fn Station.catch_up(edit self, now: MonotonicTime) {
+  due = (now - @started).ms() * @time_scale / 1000
+  if due <= @paced_seconds { return }
+  seconds = min(due - @paced_seconds, request.max_skip)
+  @machine.run_for(seconds)
+  @paced_seconds += seconds
+}
+
+pub fn Station.answer(edit self, received: Request, now: MonotonicTime) -> Text {
+  @catch_up(now)
+  command = received.command() catch reason { return refuse(received, reason.name) }
+  match command {
+    :poll(poll) => "ok {received.number}\n{panel.show(@machine, poll)}"
+    :change(change) => {
+      panel.apply(edit @machine, change)
+      "ok {received.number}\n"
+    }
+  }
+}
+
+fn refuse(received: Request, reason: Str) -> Text { "error {received.number} {reason}\n" }
