@@ -39,12 +39,28 @@ test "a paused machine moves only by skips" {
   })
 }
 
+test "polls show where the towers are" {
+  with_server("0", () => {
+    expect send("ann", "1 start backward") == "ok 1\n"
+    expect send("ann", "2 skip 140") == "ok 2\n"
+    expect status("mode") == "running" and status("direction") == "backward"
+    expect status("bearing") == "359.000"
+    expect send("ann", "3 towers").ends_with("tower 7 bearing 359.000 offset_mm 0 motor on\n")
+
+    expect send("ann", "4 stop") == "ok 4\n"
+    expect status("mode") == "stopped"
+    expect send("ann", "5 towers").count("motor off") == 7
+  })
+}
+
 test "a malformed request is refused by its number" {
   with_server("0", () => {
     expect send("ann", "1") == "error 1 unknown_command\n"
     expect send("ann", "2 dance") == "error 2 unknown_command\n"
     expect send("ann", "3 skip 86401") == "error 3 bad_arguments\n"
     expect send("ann", "4 status please") == "error 4 bad_arguments\n"
+    expect send("ann", "5 start sideways") == "error 5 bad_arguments\n"
+    expect send("ann", "6 start forward 0") == "error 6 bad_arguments\n"
   })
 }
 

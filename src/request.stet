@@ -1,11 +1,14 @@
 // Reads a request, which is a number that the caller chose and then a command.
 
+import ./field { Direction }
+import ./machine { Degrees }
+
 pub const max_skip = 86_400
 
 pub type Skip = Int where 0 <= it <= max_skip
 
-pub type Poll = status
-pub type Change = skip(Skip)
+pub type Poll = status | towers
+pub type Change = start(Direction, Degrees?) | stop | skip(Skip)
 pub type Command = poll(Poll) | change(Change)
 
 pub type Malformed = unknown_command | bad_arguments
@@ -25,6 +28,9 @@ pub fn Request.command(self) -> Command fails Malformed {
   arguments = words[1..]
   command = match verb {
     "status" => parse_plain(arguments, :poll(:status))
+    "towers" => parse_plain(arguments, :poll(:towers))
+    "start" => parse_start(arguments)
+    "stop" => parse_plain(arguments, :change(:stop))
     "skip" => parse_skip(arguments)
     else => fail :unknown_command
   }
@@ -34,6 +40,15 @@ pub fn Request.command(self) -> Command fails Malformed {
 
 fn parse_plain(arguments: [Str], take command: Command) -> Command? {
   if arguments.is_empty() { command } else { none }
+}
+
+fn parse_start(arguments: [Str]) -> Command? {
+  direction = try Direction.from_name(try arguments.first())
+  match arguments {
+    [_] => :change(:start(direction, none))
+    [_, degrees] => :change(:start(direction, try Degrees.of(try degrees.parse_digits(10))))
+    else => none
+  }
 }
 
 fn parse_skip(arguments: [Str]) -> Command? {

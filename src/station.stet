@@ -32,12 +32,18 @@ pub fn Station.answer(edit self, received: Request, now: MonotonicTime) -> Text 
   @catch_up(now)
   command = received.command() catch reason { return refuse(received, reason.name) }
   match command {
-    :poll(poll) => "ok {received.number}\n{panel.show(@machine, poll)}"
+    :poll(poll) => accept(received, panel.show(@machine, poll))
     :change(change) => {
       panel.apply(edit @machine, change)
-      "ok {received.number}\n"
+      accept(received, [])
     }
   }
+}
+
+fn accept(received: Request, lines: [Text]) -> Text {
+  var reply = "ok {received.number}\n"
+  for line in lines { reply.add("{line}\n") }
+  reply
 }
 
 fn refuse(received: Request, reason: Str) -> Text { "error {received.number} {reason}\n" }

@@ -1,0 +1,55 @@
+// The pipe and its towers. The end tower sets the pace, and each inner tower starts and stops to
+// stay on the line from the pivot to its outer neighbor.
+
+import ./field { Direction, InnerTowerNumber, TowerNumber, tower_count }
+
+pub const motor_mm_per_second = 50
+
+// An inner tower's motor starts when it's this far behind, and runs until it has caught up.
+const start_lag_mm = 50
+
+// Positions and bearings don't wrap at a full turn, so they compare simply across north.
+pub data Tower { position_mm: Int = 0, is_driving: Bool = false }
+
+pub type Arm { towers: [Tower; tower_count] = [Tower {}; tower_count] }
+
+pub fn Arm.new() -> Arm { Arm {} }
+
+pub fn Arm.tower(self, number: TowerNumber) -> Tower { @towers[number - 1] }
+
+// In thousandths of a degree.
+pub fn Arm.tower_bearing(self, number: TowerNumber) -> Int {
+  @tower(number).position_mm.floor_div(number)
+}
+
+fn Arm.aligned_position_mm(self, number: InnerTowerNumber) -> Int {
+  (@tower(number + 1).position_mm * number).floor_div(number + 1)
+}
+
+// How far a tower is clockwise of its line. The end tower defines its own.
+pub fn Arm.offset_mm(self, number: TowerNumber) -> Int {
+  if number == tower_count { 0 } else { @tower(number).position_mm - @aligned_position_mm(number) }
+}
+
+// Runs the motors for a second, in which the end tower goes at most `allowed_mm`. Returns how far
+// it went.
+pub fn Arm.drive(edit self, direction: Direction, allowed_mm: Int) -> Int {
+  end_step_mm = min(allowed_mm, motor_mm_per_second)
+  @towers[tower_count - 1].is_driving = allowed_mm > 0
+  @towers[tower_count - 1].position_mm += end_step_mm * direction.sign
+
+  for number in reverse 1..tower_count {
+    lag_mm = -@offset_mm(number) * direction.sign
+    edit tower = @towers[number - 1]
+    tower.is_driving = lag_mm >= start_lag_mm or (tower.is_driving and lag_mm > 0)
+    if tower.is_driving {
+      tower.position_mm += min(lag_mm, motor_mm_per_second) * direction.sign
+    }
+  }
+
+  end_step_mm
+}
+
+pub fn Arm.stop_motors(edit self) {
+  for edit tower in @towers { tower.is_driving = false }
+}
