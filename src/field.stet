@@ -16,3 +16,16 @@ pub table Direction | sign: Int {
   forward           | 1
   backward          | -1
 }
+
+// The field is cut into sectors clockwise from north, and into rings outward from the pivot.
+pub const sector_count = 72
+pub const rings_per_span = 4
+pub const ring_count = tower_count * rings_per_span
+pub const patch_count = sector_count * ring_count
+
+pub type Sector = Int where 0 <= it < sector_count
+pub type Ring = Int where 0 <= it < ring_count
+pub data Patch { sector: Sector, ring: Ring }
+
+// Where a patch is in a list that has an item for each.
+pub fn Patch.index(self) -> Int { @sector * ring_count + @ring }

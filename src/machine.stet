@@ -2,6 +2,7 @@
 
 import ./arm { Arm, motor_mm_per_second }
 import ./field { Direction, tower_count }
+import ./prescription { Prescription }
 
 // How far a run goes before it parks: up to a hundred turns.
 pub type Degrees = Int where 1 <= it <= 36_000
@@ -13,10 +14,13 @@ pub type Machine {
   pub readonly mode: Mode = :stopped,
   pub readonly direction: Direction = :forward,
   pub readonly arm: Arm = Arm(),
+  pub readonly map: Prescription = Prescription(),
   travel_left_mm: Int? = none,  // along the end tower's track, if the run has an end
 }
 
 pub fn Machine.new() -> Machine { Machine {} }
+
+pub fn Machine.load_map(edit self, take map: Prescription) { @map = map }
 
 // Without `degrees`, it circles until it's stopped.
 pub fn Machine.start(edit self, direction: Direction, degrees: Degrees?) {

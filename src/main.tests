@@ -15,12 +15,14 @@ fn send(caller: Str, datagram: [u8]) -> Text {
   write_bytes(caller, datagram, 100ms).bytes().utf8_lossy()
 }
 
-// Returns the rest of the status line that begins with `name`.
-fn status(name: Str) -> Text {
-  reply = send("ann", "0 status")
+// Returns the rest of the line of a poll's reply that begins with `name`.
+fn poll(command: Str, name: Str) -> Text {
+  reply = send("ann", "0 {command}")
   line = reply.lines().first_where(each => each.starts_with("{name} ")) else panic("no such line")
   line.trim_prefix("{name} ")
 }
+
+fn status(name: Str) -> Text { poll("status", name) }
 
 test "simulated time passes at the chosen scale" {
   with_server("10", () => {
@@ -50,6 +52,20 @@ test "polls show where the towers are" {
     expect send("ann", "4 stop") == "ok 4\n"
     expect status("mode") == "stopped"
     expect send("ann", "5 towers").count("motor off") == 7
+  })
+}
+
+test "a map replaces the last one, whole or not at all" {
+  with_server("0", () => {
+    expect send("ann", "1 map 3/0-27=9 3/1-2=x,4") == "ok 1\n"
+    expect poll("sector 3", "wanted_mm") == "9 x 4{" 9".repeat(25)}"
+
+    expect send("ann", "2 map 3/0-27=5 3/28=x") == "error 2 bad_arguments\n"
+    expect send("ann", "3 map") == "error 3 bad_arguments\n"
+    expect poll("sector 3", "wanted_mm").starts_with("9 x 4 ")
+
+    expect send("ann", "4 map 3/0=1") == "ok 4\n"
+    expect poll("sector 3", "wanted_mm") == "1{" 0".repeat(27)}"
   })
 }
 

@@ -1,14 +1,16 @@
 // Reads a request, which is a number that the caller chose and then a command.
 
-import ./field { Direction }
+import ./field { Direction, Sector }
 import ./machine { Degrees }
+import ./map_text
+import ./prescription { Prescription }
 
 pub const max_skip = 86_400
 
 pub type Skip = Int where 0 <= it <= max_skip
 
-pub type Poll = status | towers
-pub type Change = start(Direction, Degrees?) | stop | skip(Skip)
+pub type Poll = status | towers | sector(Sector)
+pub type Change = map(Prescription) | start(Direction, Degrees?) | stop | skip(Skip)
 pub type Command = poll(Poll) | change(Change)
 
 pub type Malformed = unknown_command | bad_arguments
@@ -29,6 +31,8 @@ pub fn Request.command(self) -> Command fails Malformed {
   command = match verb {
     "status" => parse_plain(arguments, :poll(:status))
     "towers" => parse_plain(arguments, :poll(:towers))
+    "sector" => parse_sector(arguments)
+    "map" => parse_map(arguments)
     "start" => parse_start(arguments)
     "stop" => parse_plain(arguments, :change(:stop))
     "skip" => parse_skip(arguments)
@@ -40,6 +44,17 @@ pub fn Request.command(self) -> Command fails Malformed {
 
 fn parse_plain(arguments: [Str], take command: Command) -> Command? {
   if arguments.is_empty() { command } else { none }
+}
+
+fn parse_sector(arguments: [Str]) -> Command? {
+  [sector] = arguments else return none
+  :poll(:sector(try Sector.of(try sector.parse_digits(10))))
+}
+
+// A bare "map" is refused, since it would wipe out the exclusions of someone who meant to ask.
+fn parse_map(arguments: [Str]) -> Command? {
+  if arguments.is_empty() { return none }
+  :change(:map(try map_text.parse(arguments)))
 }
 
 fn parse_start(arguments: [Str]) -> Command? {

@@ -1,0 +1,29 @@
+// The map of wanted water depths.
+
+import ./field { Patch, patch_count }
+
+// At this depth the machine is down to a twentieth of its full speed.
+pub const max_depth_mm = 100
+
+pub type DepthMm = Int where 0 <= it <= max_depth_mm
+pub type Wanted = depth(DepthMm) | excluded
+
+pub fn Wanted.mm(self) -> DepthMm {
+  match self {
+    :depth(mm) => mm
+    :excluded => 0
+  }
+}
+
+pub type Prescription { patches: List<Wanted> } where patches.size == patch_count
+
+// Asks for no water anywhere.
+pub fn Prescription.new() -> Prescription {
+  Prescription { patches: List.filled(patch_count, Wanted.depth(0)) }
+}
+
+pub fn Prescription.wanted(self, patch: Patch) -> Wanted { @patches[patch.index()] }
+
+pub fn Prescription.set(edit self, patch: Patch, wanted: Wanted) {
+  @patches[patch.index()] = wanted
+}
