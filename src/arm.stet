@@ -1,7 +1,9 @@
 // The pipe and its towers. The end tower sets the pace, and each inner tower starts and stops to
 // stay on the line from the pivot to its outer neighbor.
 
-import ./field { Direction, InnerTowerNumber, TowerNumber, tower_count }
+import ./field {
+  Direction, InnerTowerNumber, Patch, Ring, TowerNumber, rings_per_span, tower_count,
+}
 
 pub const motor_mm_per_second = 50
 
@@ -20,6 +22,24 @@ pub fn Arm.tower(self, number: TowerNumber) -> Tower { @towers[number - 1] }
 // In thousandths of a degree.
 pub fn Arm.tower_bearing(self, number: TowerNumber) -> Int {
   @tower(number).position_mm.floor_div(number)
+}
+
+// A sprinkler hangs over the middle of each ring. Its span is straight but the arm may be bent, so
+// each has a bearing of its own.
+pub fn Arm.sprinkler_bearing(self, ring: Ring) -> Int {
+  span = ring / rings_per_span
+  inner_mm = if span == 0 { 0 } else { @tower(span).position_mm }
+  outer_mm = @tower(span + 1).position_mm
+
+  // These count half rings.
+  from_inner = 2 * (ring % rings_per_span) + 1
+  from_outer = 2 * rings_per_span - from_inner
+  from_pivot = 2 * ring + 1
+  (inner_mm * from_outer + outer_mm * from_inner).floor_div(from_pivot)
+}
+
+pub fn Arm.patch_under(self, ring: Ring) -> Patch {
+  Patch { sector: field.sector_at(@sprinkler_bearing(ring)), ring }
 }
 
 fn Arm.aligned_position_mm(self, number: InnerTowerNumber) -> Int {

@@ -25,3 +25,16 @@ test "on firm ground the towers keep in line, however the end tower moves" (
     }
   }
 }
+
+test "sprinklers follow a bent arm" {
+  var arm = Arm()
+  for number in 1..=tower_count { arm.towers[number - 1].position_mm = 5010 * number }
+  for ring in 0..field.ring_count { expect arm.sprinkler_bearing(ring) == 5010 }
+
+  // Tower 2 is 200 mm behind. The sprinklers beside it are 175 mm behind, on tracks that have
+  // 1.875 and 2.125 m to the degree.
+  arm.towers[1].position_mm -= 200
+  expect arm.sprinkler_bearing(7) == 5010 - 94 and arm.sprinkler_bearing(8) == 5010 - 83
+  expect arm.patch_under(7).sector == 0
+  expect arm.patch_under(3).sector == 1 and arm.patch_under(12).sector == 1
+}

@@ -19,6 +19,7 @@ pub table Direction | sign: Int {
 
 // The field is cut into sectors clockwise from north, and into rings outward from the pivot.
 pub const sector_count = 72
+pub const millidegrees_per_sector = millidegrees_per_turn / sector_count
 pub const rings_per_span = 4
 pub const ring_count = tower_count * rings_per_span
 pub const patch_count = sector_count * ring_count
@@ -29,3 +30,11 @@ pub data Patch { sector: Sector, ring: Ring }
 
 // Where a patch is in a list that has an item for each.
 pub fn Patch.index(self) -> Int { @sector * ring_count + @ring }
+
+// A bearing can be any number of turns from north, either way.
+pub fn sector_at(bearing: Int) -> Sector {
+  bearing.floor_div(millidegrees_per_sector).floor_mod(sector_count)
+}
+
+// How much water covers one patch of a ring to a millimeter. The innermost are 8.96 square meters.
+pub fn ml_per_mm(ring: Ring) -> Int { 8960 * (2 * ring + 1) }

@@ -1,13 +1,25 @@
 // The whole irrigator, which advances one simulated second at a time.
+//
+// It works in cycles. In each, the end tower takes one stride, and each sprinkler runs for as many
+// seconds as its patch wants millimeters. The next cycle waits for both. So the deepest patch under
+// the arm sets the speed, and a patch's depth doesn't depend on how long the cycles take.
 
 import ./arm { Arm, motor_mm_per_second }
-import ./field { Direction, tower_count }
-import ./prescription { Prescription }
+import ./field { Direction, Ring, ml_per_mm, millidegrees_per_sector, ring_count, tower_count }
+import ./ledger { Ledger }
+import ./prescription { DepthMm, Prescription }
+
+const stride_mm = 250
+pub const stride_seconds = stride_mm / motor_mm_per_second
+const strides_per_sector = millidegrees_per_sector * tower_count / stride_mm
 
 // How far a run goes before it parks: up to a hundred turns.
 pub type Degrees = Int where 1 <= it <= 36_000
 
 pub type Mode = stopped | running
+
+// How much of the current cycle is done.
+data Cycle { seconds: Int = 0, moved_mm: Int = 0 }
 
 pub type Machine {
   pub readonly seconds: Int = 0,
@@ -15,14 +27,37 @@ pub type Machine {
   pub readonly direction: Direction = :forward,
   pub readonly arm: Arm = Arm(),
   pub readonly map: Prescription = Prescription(),
+  pub readonly ledger: Ledger = Ledger(),
+  pub readonly is_open: [Bool; ring_count] = [false; ring_count],  // each ring's sprinkler
   travel_left_mm: Int? = none,  // along the end tower's track, if the run has an end
+  cycle: Cycle = Cycle {},
 }
 
 pub fn Machine.new() -> Machine { Machine {} }
 
-pub fn Machine.load_map(edit self, take map: Prescription) { @map = map }
+// Each nozzle is sized for its ring, so that a second in every cycle comes to a millimeter.
+fn nozzle_ml_per_second(ring: Ring) -> Int { ml_per_mm(ring) / strides_per_sector }
 
-// Without `degrees`, it circles until it's stopped.
+// For how much of each cycle a sprinkler runs, where it is now.
+pub fn Machine.pulse_seconds(self, ring: Ring) -> DepthMm {
+  @map.wanted(@arm.patch_under(ring)).mm()
+}
+
+// How long a cycle takes where the arm is now, on firm ground.
+pub fn Machine.cycle_seconds(self) -> Int {
+  var longest = stride_seconds
+  for ring in 0..ring_count { longest = max(longest, @pulse_seconds(ring)) }
+  longest
+}
+
+// The sprinklers stay shut until the next second has checked them against the new map.
+pub fn Machine.load_map(edit self, take map: Prescription) {
+  @is_open = [false; ring_count]
+  @map = map
+}
+
+// Without `degrees`, it circles until it's stopped. The cycle carries on from where it was, since
+// beginning it again would give extra water for every start.
 pub fn Machine.start(edit self, direction: Direction, degrees: Degrees?) {
   @mode = :running
   @direction = direction
@@ -32,15 +67,47 @@ pub fn Machine.start(edit self, direction: Direction, degrees: Degrees?) {
 pub fn Machine.stop(edit self) {
   @mode = :stopped
   @arm.stop_motors()
+  @is_open = [false; ring_count]
+}
+
+// How much further the end tower may go in this cycle.
+fn Machine.allowed_mm(self) -> Int {
+  min(stride_mm - @cycle.moved_mm, @travel_left_mm else stride_mm)
+}
+
+fn Machine.travel(edit self) {
+  moved_mm = @arm.drive(@direction, @allowed_mm())
+  @cycle.moved_mm += moved_mm
+  @travel_left_mm = @travel_left_mm.map(left => left - moved_mm)
+}
+
+// Waters for the second in which the arm came from `before` to where it is.
+fn Machine.water(edit self, before: Arm) {
+  for ring in 0..ring_count {
+    is_due = @cycle.seconds < @pulse_seconds(ring)
+    (from, to) = (before.sprinkler_bearing(ring), @arm.sprinkler_bearing(ring))
+    @is_open[ring] = is_due and @map.is_clear_between(ring, from, to)
+    if @is_open[ring] {
+      @ledger.record(@arm.patch_under(ring), nozzle_ml_per_second(ring))
+    }
+  }
+}
+
+fn Machine.advance_cycle(edit self) {
+  @cycle.seconds += 1
+  if @allowed_mm() > 0 or @cycle.seconds < @cycle_seconds() { return }
+  @cycle = Cycle {}
+  if @travel_left_mm == 0 { @stop() }
 }
 
 fn Machine.tick(edit self) {
   @seconds += 1
   if @mode is not :running { return }
 
-  moved_mm = @arm.drive(@direction, @travel_left_mm else motor_mm_per_second)
-  @travel_left_mm = @travel_left_mm.map(left => left - moved_mm)
-  if @travel_left_mm == 0 { @stop() }
+  before = @arm
+  @travel()
+  @water(before)
+  @advance_cycle()
 }
 
 pub fn Machine.run_for(edit self, seconds: Int) {

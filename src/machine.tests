@@ -1,3 +1,32 @@
+import math
+import random
+import ./field { Patch, sector_count }
+import ./map_text
+
+fn machine_with(blocks: Str) -> Machine {
+  var machine = Machine()
+  machine.load_map(map_text.parse(blocks.words().list()) else panic("the map is malformed"))
+  machine
+}
+
+fn Machine.run_until_parked(edit self, direction: Direction, degrees: Degrees) {
+  @start(direction, degrees)
+  while @mode == :running { @tick() }
+}
+
+// Gives each patch its own depth, and excludes about one in ten.
+fn patchwork(seed: u64, deepest: DepthMm) -> Prescription {
+  var map = Prescription(), rng = random.new(seed)
+  for sector in 0..sector_count {
+    for ring in 0..ring_count {
+      depth = rng.below(deepest + 1)
+      map.set(Patch { sector, ring }, if rng.below(10) == 0 { :excluded } else { :depth(depth) })
+    }
+  }
+
+  map
+}
+
 test "a run parks after exactly its degrees" {
   var machine = Machine()
   direction = each(Direction.all)
@@ -17,4 +46,71 @@ test "a run without an end circles until it's stopped" {
   machine.stop()
   machine.run_for(100)
   expect machine.arm.tower_bearing(tower_count) == 400_000
+}
+
+test "a patch's area is that of its part of the circle" {
+  ring_width_m = 360.0 / math.tau / 4.0
+  for ring in 0..ring_count {
+    area = math.pi * (F64(ring + 1).powi(2) - F64(ring).powi(2)) * ring_width_m.powi(2) / 72.0
+    expect (F64(ml_per_mm(ring)) / 1000.0 / area - 1.0).abs() < 0.001
+    expect nozzle_ml_per_second(ring) * strides_per_sector == ml_per_mm(ring)
+  }
+}
+
+test "the deepest patch sets the speed, and the others get a share of the time" {
+  var machine = machine_with("0/0=20 0/1=5")
+  machine.start(:forward, none)
+  var open_seconds = [0; 3]
+  for _ in 0..200 {
+    machine.tick()
+    for ring in 0..3 {
+      if machine.is_open[ring] { open_seconds[ring] += 1 }
+    }
+  }
+
+  expect open_seconds == [200, 50, 0]
+  expect machine.arm.tower(tower_count).position_mm == 200 * motor_mm_per_second / 4
+}
+
+test "one turn gives each patch of a patchwork its own depth, to within 3%" {
+  var machine = Machine()
+  machine.load_map(patchwork(each(1, 2), 20))
+  machine.run_until_parked(each(Direction.all), 360)
+  for sector in 0..sector_count {
+    for ring in 0..ring_count {
+      patch = Patch { sector, ring }
+      wanted_ml = machine.map.wanted(patch).mm() * ml_per_mm(ring)
+      expect (machine.ledger.applied_ml(patch) - wanted_ml).abs() * 100 <= wanted_ml * 3
+    }
+  }
+}
+
+test "a sprinkler is shut in the seconds when it enters and leaves an excluded patch" {
+  var machine = machine_with("0-71/0-27=5 0/0-27=x 2/0-27=x 69/0-27=x 71/0-27=x")
+  machine.start(each(Direction.all), 20)
+  while machine.mode == :running {
+    before = machine.arm
+    machine.tick()
+    for ring, is_open in machine.is_open {
+      if is_open {
+        expect machine.map.wanted(before.patch_under(ring)) != :excluded
+        expect machine.map.wanted(machine.arm.patch_under(ring)) != :excluded
+      }
+    }
+  }
+
+  expect machine.ledger.meter_ml > 0
+}
+
+test "stopping and starting every second gives no extra water" {
+  var steady = machine_with("0/0=20 0/1=1"), jerky = machine_with("0/0=20 0/1=1")
+  steady.start(:forward, none)
+  steady.run_for(200)
+  for _ in 0..200 {
+    jerky.start(:forward, none)
+    jerky.run_for(1)
+    jerky.stop()
+  }
+
+  expect jerky.ledger.patches_ml == steady.ledger.patches_ml
 }

@@ -69,6 +69,25 @@ test "a map replaces the last one, whole or not at all" {
   })
 }
 
+test "polls show the speed, each sprinkler's share and the water applied" {
+  with_server("0", () => {
+    expect send("ann", "1 map 0/25-27=x,5,20") == "ok 1\n"
+    expect send("ann", "2 start forward 5") == "ok 2\n"
+    expect send("ann", "3 skip 10") == "ok 3\n"
+    expect status("speed_percent") == "25.0"
+    expect poll("sprinklers", "share_percent").ends_with(" 0.0 25.0 100.0")
+    expect poll("sprinklers", "valve").ends_with(" off off on")
+
+    expect send("ann", "4 skip 3600") == "ok 4\n"
+    expect status("mode") == "stopped" and status("speed_percent") == "0.0"
+
+    // The last stride takes the outermost sprinkler into sector 1, with 15 s of its pulse to go.
+    expect poll("sector 0", "applied_mm").ends_with(" 0.0 5.0 19.9")
+    expect poll("sector 0", "applied_l").ends_with(" 0.000 2374.400 9803.200")
+    expect status("meter_l") == "12177.600" and status("map_l") == "12177.600"
+  })
+}
+
 test "a malformed request is refused by its number" {
   with_server("0", () => {
     expect send("ann", "1") == "error 1 unknown_command\n"

@@ -1,14 +1,29 @@
 // The control panel: what each poll shows, and what each change does to the machine.
 
 import ./field { Patch, Ring, Sector, TowerNumber, millidegrees_per_turn, ring_count, tower_count }
-import ./machine { Machine }
+import ./machine { Machine, stride_seconds }
 import ./map_text
 import ./request { Change, Poll }
 
+type Tenths = Decimal(1)
 type Thousandths = Decimal(3)
 
 fn degrees(millidegrees: Int) -> Thousandths {
   Thousandths.units(millidegrees.floor_mod(millidegrees_per_turn))
+}
+
+// Liters are shown to the milliliter, so that the figures in a reply add up exactly.
+fn liters(ml: Int) -> Thousandths { Thousandths.units(ml) }
+
+fn nearest_tenth(numerator: Int, denominator: Int) -> Tenths {
+  Tenths.units((numerator * 10 + denominator / 2) / denominator)
+}
+
+fn depth_mm(ml: Int, ring: Ring) -> Tenths { nearest_tenth(ml, field.ml_per_mm(ring)) }
+
+// A machine that isn't running spends no time on anything.
+fn percent_of_cycle(machine: Machine, seconds: Int) -> Tenths {
+  if machine.mode is :running { nearest_tenth(100 * seconds, machine.cycle_seconds()) } else { 0 }
 }
 
 fn on_or_off(is_on: Bool) -> Str {
@@ -21,6 +36,9 @@ fn status_lines(machine: Machine) -> List<Text> {
     "mode {machine.mode.name}",
     "direction {machine.direction.name}",
     "bearing {degrees(machine.arm.tower_bearing(tower_count))}",
+    "speed_percent {percent_of_cycle(machine, stride_seconds)}",
+    "meter_l {liters(machine.ledger.meter_ml)}",
+    "map_l {liters(machine.ledger.map_ml())}",
   ]
 }
 
@@ -37,12 +55,22 @@ fn ring_line(name: Str, value: fn(Ring) -> Text) -> Text {
   line
 }
 
-fn sector_lines(machine: Machine, sector: Sector) -> List<Text> {
+fn sprinkler_lines(machine: Machine) -> List<Text> {
   [
-    ring_line("wanted_mm", ring => map_text.format_wanted(machine.map.wanted(Patch {
-      sector,
-      ring,
-    }))),
+    ring_line("sector", ring => "{machine.arm.patch_under(ring).sector}"),
+    ring_line("share_percent", ring => "{percent_of_cycle(machine, machine.pulse_seconds(ring))}"),
+    ring_line("valve", ring => on_or_off(machine.is_open[ring])),
+  ]
+}
+
+fn sector_lines(machine: Machine, sector: Sector) -> List<Text> {
+  patches = List.filled_by(ring_count, ring => Patch { sector, ring })
+  applied_ml = patches.map(patch => machine.ledger.applied_ml(patch))
+  [
+    "time {machine.seconds}",
+    ring_line("wanted_mm", ring => map_text.format_wanted(machine.map.wanted(patches[ring]))),
+    ring_line("applied_mm", ring => "{depth_mm(applied_ml[ring], ring)}"),
+    ring_line("applied_l", ring => "{liters(applied_ml[ring])}"),
   ]
 }
 
@@ -50,6 +78,7 @@ pub fn show(machine: Machine, poll: Poll) -> List<Text> {
   match poll {
     :status => status_lines(machine)
     :towers => List.filled_by(tower_count, index => tower_line(machine, index + 1))
+    :sprinklers => sprinkler_lines(machine)
     :sector(sector) => sector_lines(machine, sector)
   }
 }

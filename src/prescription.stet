@@ -1,6 +1,6 @@
 // The map of wanted water depths.
 
-import ./field { Patch, patch_count }
+import ./field { Patch, Ring, millidegrees_per_sector, patch_count, sector_count }
 
 // At this depth the machine is down to a twentieth of its full speed.
 pub const max_depth_mm = 100
@@ -26,4 +26,16 @@ pub fn Prescription.wanted(self, patch: Patch) -> Wanted { @patches[patch.index(
 
 pub fn Prescription.set(edit self, patch: Patch, wanted: Wanted) {
   @patches[patch.index()] = wanted
+}
+
+// Whether a sprinkler can go from one bearing to the other and never be over an excluded patch.
+pub fn Prescription.is_clear_between(self, ring: Ring, from: Int, to: Int) -> Bool {
+  first = min(from, to).floor_div(millidegrees_per_sector)
+  last = max(from, to).floor_div(millidegrees_per_sector)
+  for crossed in first..last + 1 {
+    patch = Patch { sector: crossed.floor_mod(sector_count), ring }
+    if @wanted(patch) is :excluded { return false }
+  }
+
+  true
 }

@@ -9,7 +9,7 @@ pub const max_skip = 86_400
 
 pub type Skip = Int where 0 <= it <= max_skip
 
-pub type Poll = status | towers | sector(Sector)
+pub type Poll = status | towers | sprinklers | sector(Sector)
 pub type Change = map(Prescription) | start(Direction, Degrees?) | stop | skip(Skip)
 pub type Command = poll(Poll) | change(Change)
 
@@ -31,6 +31,7 @@ pub fn Request.command(self) -> Command fails Malformed {
   command = match verb {
     "status" => parse_plain(arguments, :poll(:status))
     "towers" => parse_plain(arguments, :poll(:towers))
+    "sprinklers" => parse_plain(arguments, :poll(:sprinklers))
     "sector" => parse_sector(arguments)
     "map" => parse_map(arguments)
     "start" => parse_start(arguments)
