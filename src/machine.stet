@@ -5,7 +5,10 @@
 // the arm sets the speed, and a patch's depth doesn't depend on how long the cycles take.
 
 import ./arm { Arm, motor_mm_per_second }
-import ./field { Direction, Ring, ml_per_mm, millidegrees_per_sector, ring_count, tower_count }
+import ./field {
+  Direction, Patch, Ring, ml_per_mm, millidegrees_per_sector, ring_count, tower_count,
+}
+import ./ground { Ground }
 import ./ledger { Ledger }
 import ./prescription { DepthMm, Prescription }
 
@@ -15,6 +18,8 @@ const strides_per_sector = millidegrees_per_sector * tower_count / stride_mm
 
 // How far a run goes before it parks: up to a hundred turns.
 pub type Degrees = Int where 1 <= it <= 36_000
+
+pub type WindKmh = Int where 0 <= it <= 100
 
 pub type Mode = stopped | running
 
@@ -28,6 +33,8 @@ pub type Machine {
   pub readonly arm: Arm = Arm(),
   pub readonly map: Prescription = Prescription(),
   pub readonly ledger: Ledger = Ledger(),
+  pub readonly ground: Ground = Ground(),
+  pub readonly wind_kmh: WindKmh = 0,
   pub readonly is_open: [Bool; ring_count] = [false; ring_count],  // each ring's sprinkler
   travel_left_mm: Int? = none,  // along the end tower's track, if the run has an end
   cycle: Cycle = Cycle {},
@@ -37,6 +44,9 @@ pub fn Machine.new() -> Machine { Machine {} }
 
 // Each nozzle is sized for its ring, so that a second in every cycle comes to a millimeter.
 fn nozzle_ml_per_second(ring: Ring) -> Int { ml_per_mm(ring) / strides_per_sector }
+
+// The wind carries off half a percent for each km/h.
+fn drift_ml(pumped_ml: Int, wind_kmh: WindKmh) -> Int { pumped_ml * wind_kmh / 200 }
 
 // For how much of each cycle a sprinkler runs, where it is now.
 pub fn Machine.pulse_seconds(self, ring: Ring) -> DepthMm {
@@ -55,6 +65,8 @@ pub fn Machine.load_map(edit self, take map: Prescription) {
   @is_open = [false; ring_count]
   @map = map
 }
+
+pub fn Machine.set_wind(edit self, kmh: WindKmh) { @wind_kmh = kmh }
 
 // Without `degrees`, it circles until it's stopped. The cycle carries on from where it was, since
 // beginning it again would give extra water for every start.
@@ -81,15 +93,20 @@ fn Machine.travel(edit self) {
   @travel_left_mm = @travel_left_mm.map(left => left - moved_mm)
 }
 
+fn Machine.sprinkle(edit self, patch: Patch) {
+  pumped_ml = nozzle_ml_per_second(patch.ring)
+  wind_ml = drift_ml(pumped_ml, @wind_kmh)
+  runoff_ml = @ground.soak(patch, pumped_ml - wind_ml)
+  @ledger.record(patch, pumped_ml, wind_ml, runoff_ml)
+}
+
 // Waters for the second in which the arm came from `before` to where it is.
 fn Machine.water(edit self, before: Arm) {
   for ring in 0..ring_count {
     is_due = @cycle.seconds < @pulse_seconds(ring)
     (from, to) = (before.sprinkler_bearing(ring), @arm.sprinkler_bearing(ring))
     @is_open[ring] = is_due and @map.is_clear_between(ring, from, to)
-    if @is_open[ring] {
-      @ledger.record(@arm.patch_under(ring), nozzle_ml_per_second(ring))
-    }
+    if @is_open[ring] { @sprinkle(@arm.patch_under(ring)) }
   }
 }
 
@@ -102,6 +119,7 @@ fn Machine.advance_cycle(edit self) {
 
 fn Machine.tick(edit self) {
   @seconds += 1
+  if @seconds % ground.drying_interval_seconds == 0 { @ground.dry_one_step() }
   if @mode is not :running { return }
 
   before = @arm

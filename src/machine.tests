@@ -114,3 +114,32 @@ test "stopping and starting every second gives no extra water" {
 
   expect jerky.ledger.patches_ml == steady.ledger.patches_ml
 }
+
+test "the wind takes its share before the water lands" {
+  var machine = machine_with("0/12=10")
+  machine.set_wind(20)
+  machine.start(:forward, none)
+  machine.run_for(100)
+  expect machine.ledger.meter_ml == 160_000 and machine.ledger.wind_ml == 16_000
+  expect machine.ledger.applied_ml(Patch { sector: 0, ring: 12 }) == 144_000
+  expect machine.ledger.runoff_ml == 0
+}
+
+test "soaked ground sheds water until it has dried" {
+  patch = Patch { sector: 0, ring: 0 }
+  var machine = machine_with("0/0=100")
+  machine.start(:forward, none)
+
+  // 7,000 s of this nozzle is 50 mm. The ground holds 30, and has dried by seven eighths.
+  machine.run_for(7000)
+  machine.stop()
+  expect machine.ledger.meter_ml == 50 * 8960
+  expect machine.ledger.applied_ml(patch) == 30 * 8960 + 7 * 1120
+  expect machine.ledger.runoff_ml == 20 * 8960 - 7 * 1120
+
+  machine.run_for(24 * 3600)
+  expect machine.ground.held_ml(patch) == 18 * 8960
+  machine.run_for(48 * 3600)
+  expect machine.ground.held_ml(patch) == 0
+  expect machine.ledger.applied_ml(patch) == 30 * 8960 + 7 * 1120
+}

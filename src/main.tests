@@ -88,6 +88,26 @@ test "polls show the speed, each sprinkler's share and the water applied" {
   })
 }
 
+fn to_ml(liters: Str) -> Int { liters.replace(".", "").to_int() else panic("not a number") }
+
+test "the liters that polls show add up to the meter's" {
+  with_server("0", () => {
+    expect send("ann", "1 map 0-71/0-27=13 0-1/5-9=47 71/3=x") == "ok 1\n"
+    expect send("ann", "2 wind 17") == "ok 2\n"
+    expect send("ann", "3 start forward") == "ok 3\n"
+    expect send("ann", "4 skip 20000") == "ok 4\n"
+
+    var patches_ml = 0
+    for sector in 0..72 {
+      for liters in poll("sector {sector}", "applied_l").words() { patches_ml += to_ml(liters) }
+    }
+
+    (wind_ml, runoff_ml) = (to_ml(status("wind_l")), to_ml(status("runoff_l")))
+    expect wind_ml > 0 and runoff_ml > 0 and patches_ml == to_ml(status("map_l"))
+    expect patches_ml + wind_ml + runoff_ml == to_ml(status("meter_l"))
+  })
+}
+
 test "a malformed request is refused by its number" {
   with_server("0", () => {
     expect send("ann", "1") == "error 1 unknown_command\n"

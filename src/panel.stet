@@ -37,8 +37,11 @@ fn status_lines(machine: Machine) -> List<Text> {
     "direction {machine.direction.name}",
     "bearing {degrees(machine.arm.tower_bearing(tower_count))}",
     "speed_percent {percent_of_cycle(machine, stride_seconds)}",
+    "wind_kmh {machine.wind_kmh}",
     "meter_l {liters(machine.ledger.meter_ml)}",
     "map_l {liters(machine.ledger.map_ml())}",
+    "wind_l {liters(machine.ledger.wind_ml)}",
+    "runoff_l {liters(machine.ledger.runoff_ml)}",
   ]
 }
 
@@ -71,6 +74,7 @@ fn sector_lines(machine: Machine, sector: Sector) -> List<Text> {
     ring_line("wanted_mm", ring => map_text.format_wanted(machine.map.wanted(patches[ring]))),
     ring_line("applied_mm", ring => "{depth_mm(applied_ml[ring], ring)}"),
     ring_line("applied_l", ring => "{liters(applied_ml[ring])}"),
+    ring_line("soil_mm", ring => "{depth_mm(machine.ground.held_ml(patches[ring]), ring)}"),
   ]
 }
 
@@ -88,6 +92,7 @@ pub fn apply(edit machine: Machine, change: Change) {
     :map(map) => machine.load_map(map)
     :start(direction, travel) => machine.start(direction, travel)
     :stop => machine.stop()
+    :wind(kmh) => machine.set_wind(kmh)
     :skip(seconds) => machine.run_for(seconds)
   }
 }

@@ -1,7 +1,7 @@
 // Reads a request, which is a number that the caller chose and then a command.
 
 import ./field { Direction, Sector }
-import ./machine { Degrees }
+import ./machine { Degrees, WindKmh }
 import ./map_text
 import ./prescription { Prescription }
 
@@ -10,7 +10,7 @@ pub const max_skip = 86_400
 pub type Skip = Int where 0 <= it <= max_skip
 
 pub type Poll = status | towers | sprinklers | sector(Sector)
-pub type Change = map(Prescription) | start(Direction, Degrees?) | stop | skip(Skip)
+pub type Change = map(Prescription) | start(Direction, Degrees?) | stop | wind(WindKmh) | skip(Skip)
 pub type Command = poll(Poll) | change(Change)
 
 pub type Malformed = unknown_command | bad_arguments
@@ -36,6 +36,7 @@ pub fn Request.command(self) -> Command fails Malformed {
     "map" => parse_map(arguments)
     "start" => parse_start(arguments)
     "stop" => parse_plain(arguments, :change(:stop))
+    "wind" => parse_wind(arguments)
     "skip" => parse_skip(arguments)
     else => fail :unknown_command
   }
@@ -65,6 +66,11 @@ fn parse_start(arguments: [Str]) -> Command? {
     [_, degrees] => :change(:start(direction, try Degrees.of(try degrees.parse_digits(10))))
     else => none
   }
+}
+
+fn parse_wind(arguments: [Str]) -> Command? {
+  [kmh] = arguments else return none
+  :change(:wind(try WindKmh.of(try kmh.parse_digits(10))))
 }
 
 fn parse_skip(arguments: [Str]) -> Command? {
