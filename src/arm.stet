@@ -4,6 +4,7 @@
 import ./field {
   Direction, InnerTowerNumber, Patch, Ring, TowerNumber, rings_per_span, tower_count,
 }
+import ./ground { Grip, Ground, full_grip }
 
 pub const motor_mm_per_second = 50
 
@@ -22,6 +23,15 @@ pub fn Arm.tower(self, number: TowerNumber) -> Tower { @towers[number - 1] }
 // In thousandths of a degree.
 pub fn Arm.tower_bearing(self, number: TowerNumber) -> Int {
   @tower(number).position_mm.floor_div(number)
+}
+
+pub fn Arm.grip(self, number: TowerNumber, terrain: Ground) -> Grip {
+  terrain.grip(number, field.sector_at(@tower_bearing(number)))
+}
+
+// Rounded up, so that only a tower with no grip at all stays put.
+fn Arm.mm_per_second(self, number: TowerNumber, terrain: Ground) -> Int {
+  (motor_mm_per_second * @grip(number, terrain)).ceil_div(full_grip)
 }
 
 // A sprinkler hangs over the middle of each ring. Its span is straight but the arm may be bent, so
@@ -53,18 +63,17 @@ pub fn Arm.offset_mm(self, number: TowerNumber) -> Int {
 
 // Runs the motors for a second, in which the end tower goes at most `allowed_mm`. Returns how far
 // it went.
-pub fn Arm.drive(edit self, direction: Direction, allowed_mm: Int) -> Int {
-  end_step_mm = min(allowed_mm, motor_mm_per_second)
+pub fn Arm.drive(edit self, direction: Direction, allowed_mm: Int, terrain: Ground) -> Int {
+  end_step_mm = min(allowed_mm, @mm_per_second(tower_count, terrain))
   @towers[tower_count - 1].is_driving = allowed_mm > 0
   @towers[tower_count - 1].position_mm += end_step_mm * direction.sign
 
   for number in reverse 1..tower_count {
     lag_mm = -@offset_mm(number) * direction.sign
+    step_mm = min(lag_mm, @mm_per_second(number, terrain))
     edit tower = @towers[number - 1]
     tower.is_driving = lag_mm >= start_lag_mm or (tower.is_driving and lag_mm > 0)
-    if tower.is_driving {
-      tower.position_mm += min(lag_mm, motor_mm_per_second) * direction.sign
-    }
+    if tower.is_driving { tower.position_mm += step_mm * direction.sign }
   }
 
   end_step_mm

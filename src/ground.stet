@@ -1,6 +1,6 @@
-// How wet each patch is.
+// How wet each patch is, and how well the wheels grip.
 
-import ./field { Patch, ml_per_mm, patch_count, ring_count, sector_count }
+import ./field { Patch, Sector, TowerNumber, ml_per_mm, patch_count, ring_count, sector_count }
 
 // What lands on a patch that's this wet runs off.
 const saturated_mm = 30
@@ -9,7 +9,16 @@ const saturated_mm = 30
 pub const drying_interval_seconds = 900
 const drying_steps_per_mm = 8
 
-pub type Ground { water_ml: List<Int> } where water_ml.size == patch_count
+// Wheels begin to slip on ground that's wetter than this.
+const firm_mm = 20
+const slip_percent_per_mm = 6
+
+// The percentage of its motor's speed that a tower makes.
+pub type Grip = Int where 0 <= it <= 100
+pub const full_grip: Grip = 100
+
+pub type Ground { water_ml: List<Int>, mud_holes: Map<(TowerNumber, Sector), Grip> = Map() }
+  where water_ml.size == patch_count
 
 pub fn Ground.new() -> Ground { Ground { water_ml: List.filled(patch_count, 0) } }
 
@@ -30,4 +39,17 @@ pub fn Ground.dry_one_step(edit self) {
       held_ml = max(held_ml - ml_per_mm(ring) / drying_steps_per_mm, 0)
     }
   }
+}
+
+// A hole with full grip is no hole.
+pub fn Ground.set_mud_hole(edit self, tower: TowerNumber, sector: Sector, grip: Grip) {
+  @mud_holes[(tower, sector)] = grip
+}
+
+// A tower's wheels run on the outermost ring of its span.
+pub fn Ground.grip(self, tower: TowerNumber, sector: Sector) -> Grip {
+  ring = tower * field.rings_per_span - 1
+  excess_ml = max(@held_ml(Patch { sector, ring }) - firm_mm * ml_per_mm(ring), 0)
+  slip_percent = excess_ml * slip_percent_per_mm / ml_per_mm(ring)
+  min(full_grip - slip_percent, @mud_holes.get((tower, sector)) else full_grip)
 }

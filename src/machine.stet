@@ -6,9 +6,10 @@
 
 import ./arm { Arm, motor_mm_per_second }
 import ./field {
-  Direction, Patch, Ring, ml_per_mm, millidegrees_per_sector, ring_count, tower_count,
+  Direction, Patch, Ring, Sector, TowerNumber, ml_per_mm, millidegrees_per_sector, ring_count,
+  tower_count,
 }
-import ./ground { Ground }
+import ./ground { Grip, Ground }
 import ./ledger { Ledger }
 import ./prescription { DepthMm, Prescription }
 
@@ -68,6 +69,10 @@ pub fn Machine.load_map(edit self, take map: Prescription) {
 
 pub fn Machine.set_wind(edit self, kmh: WindKmh) { @wind_kmh = kmh }
 
+pub fn Machine.set_mud_hole(edit self, tower: TowerNumber, sector: Sector, grip: Grip) {
+  @ground.set_mud_hole(tower, sector, grip)
+}
+
 // Without `degrees`, it circles until it's stopped. The cycle carries on from where it was, since
 // beginning it again would give extra water for every start.
 pub fn Machine.start(edit self, direction: Direction, degrees: Degrees?) {
@@ -88,7 +93,7 @@ fn Machine.allowed_mm(self) -> Int {
 }
 
 fn Machine.travel(edit self) {
-  moved_mm = @arm.drive(@direction, @allowed_mm())
+  moved_mm = @arm.drive(@direction, @allowed_mm(), @ground)
   @cycle.moved_mm += moved_mm
   @travel_left_mm = @travel_left_mm.map(left => left - moved_mm)
 }

@@ -143,3 +143,23 @@ test "soaked ground sheds water until it has dried" {
   expect machine.ground.held_ml(patch) == 0
   expect machine.ledger.applied_ml(patch) == 30 * 8960 + 7 * 1120
 }
+
+test "heavy watering turns a tower's own track to mud" {
+  var machine = machine_with("0/11=40")
+  machine.start(:forward, none)
+  machine.run_for(2800)
+  expect machine.arm.grip(3, machine.ground) == 100
+
+  machine.run_for(2500)
+  expect machine.arm.grip(3, machine.ground) == 40
+  expect machine.arm.grip(2, machine.ground) == 100 and machine.arm.grip(4, machine.ground) == 100
+}
+
+test "an end tower that slips takes longer, but gives no more water" {
+  var firm = machine_with("0-1/0-27=5"), muddy = machine_with("0-1/0-27=5")
+  muddy.set_mud_hole(tower_count, 0, 50)
+  firm.run_until_parked(:forward, 5)
+  muddy.run_until_parked(:forward, 5)
+  expect firm.seconds == 700 and muddy.seconds == 1400
+  expect muddy.ledger.meter_ml == firm.ledger.meter_ml
+}

@@ -47,7 +47,7 @@ test "polls show where the towers are" {
     expect send("ann", "2 skip 140") == "ok 2\n"
     expect status("mode") == "running" and status("direction") == "backward"
     expect status("bearing") == "359.000"
-    expect send("ann", "3 towers").ends_with("tower 7 bearing 359.000 offset_mm 0 motor on\n")
+    expect poll("towers", "tower 7") == "bearing 359.000 offset_mm 0 motor on grip 100"
 
     expect send("ann", "4 stop") == "ok 4\n"
     expect status("mode") == "stopped"
@@ -105,6 +105,21 @@ test "the liters that polls show add up to the meter's" {
     (wind_ml, runoff_ml) = (to_ml(status("wind_l")), to_ml(status("runoff_l")))
     expect wind_ml > 0 and runoff_ml > 0 and patches_ml == to_ml(status("map_l"))
     expect patches_ml + wind_ml + runoff_ml == to_ml(status("meter_l"))
+  })
+}
+
+test "polls show which towers are in mud" {
+  with_server("0", () => {
+    expect status("mud") == "none"
+    expect send("ann", "1 mud 2 0 60") == "ok 1\n"
+    expect send("ann", "2 mud 5 0 90") == "ok 2\n"
+    expect send("ann", "3 mud 6 1 10") == "ok 3\n"
+    expect status("mud") == "2 5"
+    expect poll("towers", "tower 2").ends_with(" grip 60")
+
+    expect send("ann", "4 mud 2 0 100") == "ok 4\n"
+    expect status("mud") == "5"
+    expect send("ann", "5 mud 0 0 50") == "error 5 bad_arguments\n"
   })
 }
 

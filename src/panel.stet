@@ -1,6 +1,7 @@
 // The control panel: what each poll shows, and what each change does to the machine.
 
 import ./field { Patch, Ring, Sector, TowerNumber, millidegrees_per_turn, ring_count, tower_count }
+import ./ground { full_grip }
 import ./machine { Machine, stride_seconds }
 import ./map_text
 import ./request { Change, Poll }
@@ -30,6 +31,15 @@ fn on_or_off(is_on: Bool) -> Str {
   if is_on { "on" } else { "off" }
 }
 
+fn slipping_towers(machine: Machine) -> Text {
+  var numbers = List<Text>()
+  for number in 1..=tower_count {
+    if machine.arm.grip(number, machine.ground) < full_grip { numbers.push("{number}") }
+  }
+
+  if numbers.is_empty() { "none" } else { numbers.join(" ") }
+}
+
 fn status_lines(machine: Machine) -> List<Text> {
   [
     "time {machine.seconds}",
@@ -37,6 +47,7 @@ fn status_lines(machine: Machine) -> List<Text> {
     "direction {machine.direction.name}",
     "bearing {degrees(machine.arm.tower_bearing(tower_count))}",
     "speed_percent {percent_of_cycle(machine, stride_seconds)}",
+    "mud {slipping_towers(machine)}",
     "wind_kmh {machine.wind_kmh}",
     "meter_l {liters(machine.ledger.meter_ml)}",
     "map_l {liters(machine.ledger.map_ml())}",
@@ -48,7 +59,9 @@ fn status_lines(machine: Machine) -> List<Text> {
 fn tower_line(machine: Machine, number: TowerNumber) -> Text {
   bearing = degrees(machine.arm.tower_bearing(number))
   motor = on_or_off(machine.arm.tower(number).is_driving)
-  "tower {number} bearing {bearing} offset_mm {machine.arm.offset_mm(number)} motor {motor}"
+  offset_mm = machine.arm.offset_mm(number)
+  grip = machine.arm.grip(number, machine.ground)
+  "tower {number} bearing {bearing} offset_mm {offset_mm} motor {motor} grip {grip}"
 }
 
 // A line with a value for each ring, outward from the pivot.
@@ -93,6 +106,7 @@ pub fn apply(edit machine: Machine, change: Change) {
     :start(direction, travel) => machine.start(direction, travel)
     :stop => machine.stop()
     :wind(kmh) => machine.set_wind(kmh)
+    :mud(tower, sector, grip) => machine.set_mud_hole(tower, sector, grip)
     :skip(seconds) => machine.run_for(seconds)
   }
 }

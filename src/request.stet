@@ -1,6 +1,7 @@
 // Reads a request, which is a number that the caller chose and then a command.
 
-import ./field { Direction, Sector }
+import ./field { Direction, Sector, TowerNumber }
+import ./ground { Grip }
 import ./machine { Degrees, WindKmh }
 import ./map_text
 import ./prescription { Prescription }
@@ -10,7 +11,15 @@ pub const max_skip = 86_400
 pub type Skip = Int where 0 <= it <= max_skip
 
 pub type Poll = status | towers | sprinklers | sector(Sector)
-pub type Change = map(Prescription) | start(Direction, Degrees?) | stop | wind(WindKmh) | skip(Skip)
+
+pub type Change =
+  | map(Prescription)
+  | start(Direction, Degrees?)
+  | stop
+  | wind(WindKmh)
+  | mud(TowerNumber, Sector, Grip)
+  | skip(Skip)
+
 pub type Command = poll(Poll) | change(Change)
 
 pub type Malformed = unknown_command | bad_arguments
@@ -37,6 +46,7 @@ pub fn Request.command(self) -> Command fails Malformed {
     "start" => parse_start(arguments)
     "stop" => parse_plain(arguments, :change(:stop))
     "wind" => parse_wind(arguments)
+    "mud" => parse_mud(arguments)
     "skip" => parse_skip(arguments)
     else => fail :unknown_command
   }
@@ -71,6 +81,17 @@ fn parse_start(arguments: [Str]) -> Command? {
 fn parse_wind(arguments: [Str]) -> Command? {
   [kmh] = arguments else return none
   :change(:wind(try WindKmh.of(try kmh.parse_digits(10))))
+}
+
+fn parse_mud(arguments: [Str]) -> Command? {
+  [tower, sector, grip] = arguments else return none
+  :change(
+    :mud(
+      try TowerNumber.of(try tower.parse_digits(10)),
+      try Sector.of(try sector.parse_digits(10)),
+      try Grip.of(try grip.parse_digits(10)),
+    )
+  )
 }
 
 fn parse_skip(arguments: [Str]) -> Command? {
