@@ -2,7 +2,7 @@
 // stay on the line from the pivot to its outer neighbor.
 
 import ./field {
-  Direction, InnerTowerNumber, Patch, Ring, TowerNumber, rings_per_span, tower_count,
+  Direction, InnerTowerNumber, Patch, Ring, Sector, TowerNumber, rings_per_span, tower_count,
 }
 import ./ground { Grip, Ground, full_grip }
 
@@ -10,6 +10,9 @@ pub const motor_mm_per_second = 50
 
 // An inner tower's motor starts when it's this far behind, and runs until it has caught up.
 const start_lag_mm = 50
+
+// A tower any further than this from its line trips the safety circuit.
+const max_offset_mm = 500
 
 // Positions and bearings don't wrap at a full turn, so they compare simply across north.
 pub data Tower { position_mm: Int = 0, is_driving: Bool = false }
@@ -25,8 +28,12 @@ pub fn Arm.tower_bearing(self, number: TowerNumber) -> Int {
   @tower(number).position_mm.floor_div(number)
 }
 
+pub fn Arm.tower_sector(self, number: TowerNumber) -> Sector {
+  field.sector_at(@tower_bearing(number))
+}
+
 pub fn Arm.grip(self, number: TowerNumber, terrain: Ground) -> Grip {
-  terrain.grip(number, field.sector_at(@tower_bearing(number)))
+  terrain.grip(number, @tower_sector(number))
 }
 
 // Rounded up, so that only a tower with no grip at all stays put.
@@ -61,6 +68,15 @@ pub fn Arm.offset_mm(self, number: TowerNumber) -> Int {
   if number == tower_count { 0 } else { @tower(number).position_mm - @aligned_position_mm(number) }
 }
 
+// The innermost tower that's too far out of line, if there is one.
+pub fn Arm.tower_out_of_line(self) -> TowerNumber? {
+  for number in 1..tower_count {
+    if @offset_mm(number).abs() > max_offset_mm { return number }
+  }
+
+  none
+}
+
 // Runs the motors for a second, in which the end tower goes at most `allowed_mm`. Returns how far
 // it went.
 pub fn Arm.drive(edit self, direction: Direction, allowed_mm: Int, terrain: Ground) -> Int {
@@ -81,4 +97,11 @@ pub fn Arm.drive(edit self, direction: Direction, allowed_mm: Int, terrain: Grou
 
 pub fn Arm.stop_motors(edit self) {
   for edit tower in @towers { tower.is_driving = false }
+}
+
+// Tows the inner towers into line with the end tower.
+pub fn Arm.realign(edit self) {
+  for number in reverse 1..tower_count {
+    @towers[number - 1].position_mm = @aligned_position_mm(number)
+  }
 }

@@ -9,7 +9,7 @@ import ./field {
   Direction, Patch, Ring, Sector, TowerNumber, ml_per_mm, millidegrees_per_sector, ring_count,
   tower_count,
 }
-import ./ground { Grip, Ground }
+import ./ground { Grip, Ground, full_grip }
 import ./ledger { Ledger }
 import ./prescription { DepthMm, Prescription }
 
@@ -22,7 +22,11 @@ pub type Degrees = Int where 1 <= it <= 36_000
 
 pub type WindKmh = Int where 0 <= it <= 100
 
-pub type Mode = stopped | running
+// A stuck end tower leaves the arm straight, so it needs a fault of its own.
+pub type Fault = out_of_line(TowerNumber) | end_tower_stuck
+
+pub type Mode = stopped | running | faulted(Fault)
+pub type Refusal = needs_repair | no_fault
 
 // How much of the current cycle is done.
 data Cycle { seconds: Int = 0, moved_mm: Int = 0 }
@@ -75,16 +79,38 @@ pub fn Machine.set_mud_hole(edit self, tower: TowerNumber, sector: Sector, grip:
 
 // Without `degrees`, it circles until it's stopped. The cycle carries on from where it was, since
 // beginning it again would give extra water for every start.
-pub fn Machine.start(edit self, direction: Direction, degrees: Degrees?) {
+pub fn Machine.start(edit self, direction: Direction, degrees: Degrees?) fails Refusal {
+  if @mode is :faulted(_) { fail :needs_repair }
   @mode = :running
   @direction = direction
   @travel_left_mm = degrees.map(it => it * 1000 * tower_count)
 }
 
-pub fn Machine.stop(edit self) {
-  @mode = :stopped
+fn Machine.halt(edit self, mode: Mode) {
+  @mode = mode
   @arm.stop_motors()
   @is_open = [false; ring_count]
+}
+
+// This doesn't clear a fault.
+pub fn Machine.stop(edit self) {
+  if @mode is :running { @halt(:stopped) }
+}
+
+// A crew fills the mud holes that the towers stand in, and straightens the arm.
+pub fn Machine.repair(edit self) fails Refusal {
+  if @mode is not :faulted(_) { fail :no_fault }
+  for number in 1..=tower_count {
+    @ground.set_mud_hole(number, @arm.tower_sector(number), full_grip)
+  }
+
+  @arm.realign()
+  @mode = :stopped
+}
+
+fn Machine.find_fault(self) -> Fault? {
+  if @arm.tower_out_of_line() is some(number) { return :out_of_line(number) }
+  if @arm.grip(tower_count, @ground) == 0 { :end_tower_stuck } else { none }
 }
 
 // How much further the end tower may go in this cycle.
@@ -129,6 +155,7 @@ fn Machine.tick(edit self) {
 
   before = @arm
   @travel()
+  if @find_fault() is some(fault) { return @halt(:faulted(fault)) }
   @water(before)
   @advance_cycle()
 }

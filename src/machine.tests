@@ -163,3 +163,39 @@ test "an end tower that slips takes longer, but gives no more water" {
   expect firm.seconds == 700 and muddy.seconds == 1400
   expect muddy.ledger.meter_ml == firm.ledger.meter_ml
 }
+
+test "a bogged tower falls out of line, which stops both the motion and the water" {
+  tower = each(1..tower_count)
+  var machine = machine_with("0-71/0-27=5")
+  machine.set_mud_hole(tower, 1, 0)
+  machine.set_mud_hole(tower, 70, 0)
+  machine.run_until_parked(each(Direction.all), 20)
+  expect machine.mode == :faulted(:out_of_line(tower))
+  expect 500 < machine.arm.offset_mm(tower).abs() <= 550
+  expect not machine.is_open.has(true)
+
+  (arm_then, meter_then) = (machine.arm, machine.ledger.meter_ml)
+  machine.run_for(600)
+  expect machine.arm == arm_then and machine.ledger.meter_ml == meter_then
+
+  machine.repair()
+  machine.run_until_parked(machine.direction, 10)
+  expect machine.mode == :stopped
+}
+
+test "a slipping tower keeps up with a slow machine, but not with a fast one" {
+  var slow = machine_with("0/0=20"), fast = machine_with("0/0=5")
+  slow.set_mud_hole(6, 0, 50)
+  fast.set_mud_hole(6, 0, 50)
+  slow.run_until_parked(:forward, 4)
+  fast.run_until_parked(:forward, 4)
+  expect slow.mode == :stopped and fast.mode == :faulted(:out_of_line(6))
+}
+
+test "a stuck end tower stops the machine" {
+  var machine = machine_with("0-71/0-27=5")
+  machine.set_mud_hole(tower_count, 1, 0)
+  machine.run_until_parked(:forward, 20)
+  expect machine.mode == :faulted(:end_tower_stuck)
+  expect machine.arm.tower_bearing(tower_count) == 5000
+}

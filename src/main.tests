@@ -123,6 +123,25 @@ test "polls show which towers are in mud" {
   })
 }
 
+test "a fault lasts until it's repaired" {
+  with_server("0", () => {
+    expect send("ann", "1 repair") == "error 1 no_fault\n"
+    expect send("ann", "2 mud 4 0 0") == "ok 2\n"
+    expect send("ann", "3 start forward") == "ok 3\n"
+    expect send("ann", "4 skip 60") == "ok 4\n"
+    expect status("mode") == "faulted out_of_line 4" and status("mud") == "4"
+
+    expect send("ann", "5 stop") == "ok 5\n"
+    expect send("ann", "6 start backward") == "error 6 needs_repair\n"
+
+    expect send("ann", "7 repair") == "ok 7\n"
+    expect status("mode") == "stopped" and status("mud") == "none"
+    expect send("ann", "8 start forward") == "ok 8\n"
+    expect send("ann", "9 skip 600") == "ok 9\n"
+    expect status("mode") == "running"
+  })
+}
+
 test "a malformed request is refused by its number" {
   with_server("0", () => {
     expect send("ann", "1") == "error 1 unknown_command\n"

@@ -2,7 +2,7 @@
 
 import ./field { Patch, Ring, Sector, TowerNumber, millidegrees_per_turn, ring_count, tower_count }
 import ./ground { full_grip }
-import ./machine { Machine, stride_seconds }
+import ./machine { Machine, Mode, Refusal, stride_seconds }
 import ./map_text
 import ./request { Change, Poll }
 
@@ -31,6 +31,15 @@ fn on_or_off(is_on: Bool) -> Str {
   if is_on { "on" } else { "off" }
 }
 
+fn describe(mode: Mode) -> Text {
+  match mode {
+    :stopped => "stopped"
+    :running => "running"
+    :faulted(:out_of_line(number)) => "faulted out_of_line {number}"
+    :faulted(:end_tower_stuck) => "faulted stuck {tower_count}"
+  }
+}
+
 fn slipping_towers(machine: Machine) -> Text {
   var numbers = List<Text>()
   for number in 1..=tower_count {
@@ -43,7 +52,7 @@ fn slipping_towers(machine: Machine) -> Text {
 fn status_lines(machine: Machine) -> List<Text> {
   [
     "time {machine.seconds}",
-    "mode {machine.mode.name}",
+    "mode {describe(machine.mode)}",
     "direction {machine.direction.name}",
     "bearing {degrees(machine.arm.tower_bearing(tower_count))}",
     "speed_percent {percent_of_cycle(machine, stride_seconds)}",
@@ -100,11 +109,12 @@ pub fn show(machine: Machine, poll: Poll) -> List<Text> {
   }
 }
 
-pub fn apply(edit machine: Machine, change: Change) {
+pub fn apply(edit machine: Machine, change: Change) fails Refusal {
   match change {
     :map(map) => machine.load_map(map)
     :start(direction, travel) => machine.start(direction, travel)
     :stop => machine.stop()
+    :repair => machine.repair()
     :wind(kmh) => machine.set_wind(kmh)
     :mud(tower, sector, grip) => machine.set_mud_hole(tower, sector, grip)
     :skip(seconds) => machine.run_for(seconds)

@@ -16,6 +16,7 @@ pub type Change =
   | map(Prescription)
   | start(Direction, Degrees?)
   | stop
+  | repair
   | wind(WindKmh)
   | mud(TowerNumber, Sector, Grip)
   | skip(Skip)
@@ -45,6 +46,7 @@ pub fn Request.command(self) -> Command fails Malformed {
     "map" => parse_map(arguments)
     "start" => parse_start(arguments)
     "stop" => parse_plain(arguments, :change(:stop))
+    "repair" => parse_plain(arguments, :change(:repair))
     "wind" => parse_wind(arguments)
     "mud" => parse_mud(arguments)
     "skip" => parse_skip(arguments)

@@ -34,7 +34,7 @@ pub fn Station.answer(edit self, received: Request, now: MonotonicTime) -> Text 
   match command {
     :poll(poll) => accept(received, panel.show(@machine, poll))
     :change(change) => {
-      panel.apply(edit @machine, change)
+      panel.apply(edit @machine, change) catch reason { return refuse(received, reason.name) }
       accept(received, [])
     }
   }
