@@ -33,7 +33,9 @@ fn next_datagram(socket: net.Socket) -> tasks.Next<Datagram> {
 
 fn handle_datagram(socket: net.Socket, datagram: Datagram) {
   received = request.read(datagram.bytes) else return
-  reply = shared_state.change(Shared, (state, _) => state.answer(received, Clock.monotonic()))
+  caller = datagram.sender.endpoint() else panic("a UDP sender has an address")
+  reply =
+    shared_state.change(Shared, (state, _) => state.answer(caller, received, Clock.monotonic()))
 
   // A caller that gets no reply asks again.
   _ = Udp.reply(socket, datagram.sender, reply)
@@ -66,7 +68,7 @@ fn main() -> u8 {
   port = LocalPort.of_socket(socket) else return io.report(1, "pivot: the socket has no port")
   Console.line("listening on {listen.line_with_port(port)}")
 
-  with Shared = shared_state.new(Station(time_scale, Clock.monotonic())) {
+  with Shared = shared_state.new(Station(time_scale, Clock.monotonic()), Station.visit_tables) {
     was_told_to_stop = tasks.cancel_when(
       () => tasks.cancel_when(() => serve(socket), keep_time),
       () => { _ = Signal.wait_for_term() },

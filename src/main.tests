@@ -1,4 +1,5 @@
 // These tests run the real main on a simulated network and clock.
+import tasks
 import server/scenarios { checkpoint, send_sigterm, udp_connect_to, wait, write_bytes }
 
 with scenarios
@@ -139,6 +140,54 @@ test "a fault lasts until it's repaired" {
     expect send("ann", "8 start forward") == "ok 8\n"
     expect send("ann", "9 skip 600") == "ok 9\n"
     expect status("mode") == "running"
+  })
+}
+
+test "a change that comes twice is made once, and one that comes late isn't made" {
+  with_server("0", () => {
+    for _ in 0..2 { expect send("ann", "1 skip 10") == "ok 1\n" }
+    expect status("time") == "10"
+
+    expect send("ann", "3 stop") == "ok 3\n"
+    expect send("ann", "2 start forward") == "error 2 stale\n"
+    expect send("ann", "3 start forward") == "error 3 stale\n"
+    expect status("mode") == "stopped"
+  })
+}
+
+test "a late copy of a refused start doesn't run after someone else's repair" {
+  with_server("0", () => {
+    udp_connect_to("bob", 8090)
+    for command in ["1 mud 7 0 0", "2 start forward", "3 skip 1"] { _ = send("ann", command) }
+    expect send("ann", "4 start forward") == "error 4 needs_repair\n"
+    expect send("bob", "1 repair") == "ok 1\n"
+    expect send("ann", "4 start forward") == "error 4 needs_repair\n"
+    expect status("mode") == "stopped"
+  })
+}
+
+test "a caller's numbers begin again after two minutes without a change" {
+  with_server("0", () => {
+    expect send("ann", "9 skip 1") == "ok 9\n"
+    wait(100s)
+    expect send("ann", "9 skip 1") == "ok 9\n"
+    wait(100s)
+    expect send("ann", "1 skip 1") == "error 1 stale\n"
+    wait(21s)
+    expect send("ann", "1 skip 1") == "ok 1\n"
+    expect status("time") == "2"
+  })
+}
+
+test "callers that act at once, and send everything twice, each have their changes made once" {
+  with_server("0", () => {
+    for i in 0..3 { udp_connect_to("caller-{i}", 8090) }
+    replies = simulate(only: [], () => tasks.map_index(3, i => {
+      [1, 1, 2, 2].map(number => send("caller-{i}", "{number} skip 10")).join("")
+    }))
+
+    expect replies.all(each => each == "ok 1\nok 1\nok 2\nok 2\n")
+    expect status("time") == "60"
   })
 }
 

@@ -1,14 +1,18 @@
 // The server's state: one machine, kept in step with real time, that answers requests.
 
+import addr { Endpoint }
+import shared_state { Visitor }
+import ./callers { Callers }
 import ./machine { Machine }
 import ./panel
-import ./request { Request }
+import ./request { Change, Request }
 
 // Simulated seconds in each real second.
 pub type TimeScale = Int where 0 <= it <= 3600
 
 pub type Station {
   machine: Machine,
+  callers: Callers = Callers(),
   time_scale: TimeScale,
   started: MonotonicTime,
   paced_seconds: Int = 0,  // simulated because real time passed, and not by a skip
@@ -18,9 +22,14 @@ pub fn Station.new(time_scale: TimeScale, now: MonotonicTime) -> Station {
   Station { machine: Machine(), time_scale, started: now }
 }
 
+pub fn Station.visit_tables(edit self, edit visitor: Visitor) {
+  @callers.visit_tables(edit visitor)
+}
+
 // After the process has been suspended, the backlog is worked off over several calls, so that
 // none of them holds the server for long.
 pub fn Station.catch_up(edit self, now: MonotonicTime) {
+  @callers.forget_silent(now)
   due = (now - @started).ms() * @time_scale / 1000
   if due <= @paced_seconds { return }
   seconds = min(due - @paced_seconds, request.max_skip)
@@ -28,16 +37,29 @@ pub fn Station.catch_up(edit self, now: MonotonicTime) {
   @paced_seconds += seconds
 }
 
-pub fn Station.answer(edit self, received: Request, now: MonotonicTime) -> Text {
+pub fn Station.answer(edit self, caller: Endpoint, received: Request, now: MonotonicTime) -> Text {
   @catch_up(now)
   command = received.command() catch reason { return refuse(received, reason.name) }
   match command {
     :poll(poll) => accept(received, panel.show(@machine, poll))
     :change(change) => {
-      panel.apply(edit @machine, change) catch reason { return refuse(received, reason.name) }
-      accept(received, [])
+      reply = match @callers.judge(caller, received) {
+        :fresh => @carry_out(received, change)
+        :repeated(earlier_reply) => earlier_reply
+        :stale => return refuse(received, "stale")
+        :no_room => return refuse(received, "too_many_callers")
+      }
+
+      // A refusal is remembered too, or a late copy of a refused start could run after a repair.
+      @callers.remember(caller, received, reply, now)
+      reply
     }
   }
+}
+
+fn Station.carry_out(edit self, received: Request, change: Change) -> Text {
+  panel.apply(edit @machine, change) catch reason { return refuse(received, reason.name) }
+  accept(received, [])
 }
 
 fn accept(received: Request, lines: [Text]) -> Text {

@@ -1,0 +1,19 @@
+fn caller_at(port: u16) -> Endpoint { Endpoint { address: :v4(1), port } }
+
+test "a full table turns away new callers only, until the quietest is forgotten" {
+  start = Clock.monotonic()
+  (first, second) = (Request { number: 1, text: "stop" }, Request { number: 2, text: "stop" })
+  var callers = Callers(2)
+  callers.remember(caller_at(1), first, "ok 1\n", start)
+  callers.remember(caller_at(2), first, "ok 1\n", start + 1s)
+  expect callers.judge(caller_at(3), first) == :no_room
+  expect callers.judge(caller_at(1), second) == :fresh
+
+  callers.remember(caller_at(1), second, "ok 2\n", start + 60s)
+  callers.forget_silent(start + 120s)
+  expect callers.judge(caller_at(3), first) == :no_room
+
+  callers.forget_silent(start + 121s)
+  expect callers.judge(caller_at(3), first) == :fresh
+  expect callers.judge(caller_at(1), first) == :stale
+}
