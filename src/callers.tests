@@ -1,8 +1,12 @@
 fn caller_at(port: u16) -> Endpoint { Endpoint { address: :v4(1), port } }
 
+fn stop_request(number: Int) -> Request {
+  request.read("{number} stop") else panic("that's a request")
+}
+
 test "a full table turns away new callers only, until the quietest is forgotten" {
   start = Clock.monotonic()
-  (first, second) = (Request { number: 1, text: "stop" }, Request { number: 2, text: "stop" })
+  (first, second) = (stop_request(1), stop_request(2))
   var callers = Callers(2)
   callers.remember(caller_at(1), first, "ok 1\n", start)
   callers.remember(caller_at(2), first, "ok 1\n", start + 1s)

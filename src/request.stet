@@ -25,13 +25,13 @@ pub type Command = poll(Poll) | change(Change)
 
 pub type Malformed = unknown_command | bad_arguments
 
-pub data Request { number: u64, text: Text }
+pub data Request { number: u64, text: Text, datagram_size: Int }
 
 // Returns none for a datagram that deserves no reply. Replies begin with a word, so two servers
 // can't be set answering each other forever.
 pub fn read(datagram: [u8]) -> Request? {
   (number, text) = (try datagram.utf8()).trim().cut(' ')
-  Request { number: try number.to_u64(), text: text else "" }
+  Request { number: try number.to_u64(), text: text else "", datagram_size: datagram.size }
 }
 
 pub fn Request.command(self) -> Command fails Malformed {

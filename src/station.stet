@@ -41,7 +41,10 @@ pub fn Station.answer(edit self, caller: Endpoint, received: Request, now: Monot
   @catch_up(now)
   command = received.command() catch reason { return refuse(received, reason.name) }
   match command {
-    :poll(poll) => accept(received, panel.show(@machine, poll))
+    :poll(poll) => {
+      reply = accept(received, panel.show(@machine, poll))
+      if may_send(caller, received, reply) { reply } else { refuse(received, "needs_padding") }
+    }
     :change(change) => {
       reply = match @callers.judge(caller, received) {
         :fresh => @carry_out(received, change)
@@ -60,6 +63,12 @@ pub fn Station.answer(edit self, caller: Endpoint, received: Request, now: Monot
 fn Station.carry_out(edit self, received: Request, change: Change) -> Text {
   panel.apply(edit @machine, change) catch reason { return refuse(received, reason.name) }
   accept(received, [])
+}
+
+// A sender's address can be forged, so large answers to small polls could be used to flood someone
+// else. Callers on other machines pad their polls with spaces.
+fn may_send(caller: Endpoint, received: Request, reply: Str) -> Bool {
+  caller.address.scope() is :loopback or reply.size <= 3 * received.datagram_size
 }
 
 fn accept(received: Request, lines: [Text]) -> Text {

@@ -1,0 +1,26 @@
+const remote = Endpoint { address: :v4(0x0a00_0002), port: 4000 }
+
+fn Station.hear(edit self, text: Str, now: MonotonicTime) -> Text {
+  @answer(remote, request.read(text) else panic("that's a request"), now)
+}
+
+test "a caller on another machine has to pad its polls, and 400 bytes is enough" {
+  now = Clock.monotonic()
+  var station = Station(0, now)
+  for text in ["1 map 0-71/0-27=100", "2 start forward", "3 skip 7000"] {
+    expect station.hear(text, now).starts_with("ok ")
+  }
+
+  poll = "{u64.max_value()} {each("status", "towers", "sprinklers", "sector 0")}"
+  expect station.hear(poll, now) == "error {u64.max_value()} needs_padding\n"
+  expect station.hear(poll.pad_end(400), now).starts_with("ok ")
+}
+
+test "time that a suspended server missed is made up a day at a time" {
+  started = Clock.monotonic()
+  var station = Station(3600, started)
+  for seconds in [86_400, 172_800, 180_000, 180_000] {
+    station.catch_up(started + 50s)
+    expect station.machine.seconds == seconds
+  }
+}
