@@ -19,6 +19,7 @@ pub const full_grip: Grip = 100
 
 pub type Ground { water_ml: List<Int>, mud_holes: Map<(TowerNumber, Sector), Grip> = Map() }
   where water_ml.size == patch_count
+  claim every at, ml in @water_ml { 0 <= ml <= saturated_mm * ml_per_mm(at % ring_count) }
 
 pub fn Ground.new() -> Ground { Ground { water_ml: List.filled(patch_count, 0) } }
 
@@ -26,6 +27,9 @@ pub fn Ground.held_ml(self, patch: Patch) -> Int { @water_ml[patch.index()] }
 
 // Returns what ran off.
 pub fn Ground.soak(edit self, patch: Patch, landed_ml: Int) -> Int {
+  proved require landed_ml >= 0
+  claim 0 <= result <= landed_ml
+
   room_ml = saturated_mm * ml_per_mm(patch.ring) - @held_ml(patch)
   soaked_ml = min(landed_ml, room_ml)
   @water_ml[patch.index()] += soaked_ml

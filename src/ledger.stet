@@ -8,15 +8,26 @@ pub type Ledger {
   pub readonly runoff_ml: Int = 0,
   pub readonly patches_ml: List<Int> = List.filled(patch_count, 0),
 } where patches_ml.size == patch_count
+  claim @meter_ml == @patches_ml.sum() + @wind_ml + @runoff_ml
+
+  // The books can't be balanced by a negative entry.
+  claim @wind_ml >= 0 and @runoff_ml >= 0 and every ml in @patches_ml { ml >= 0 }
 
 pub fn Ledger.new() -> Ledger { Ledger {} }
 
 pub fn Ledger.applied_ml(self, patch: Patch) -> Int { @patches_ml[patch.index()] }
 
-pub fn Ledger.map_ml(self) -> Int { @patches_ml.sum() }
+pub fn Ledger.map_ml(self) -> Int {
+  claim result + @wind_ml + @runoff_ml == @meter_ml
+
+  @patches_ml.sum()
+}
 
 // The patch is credited with what wasn't lost.
 pub fn Ledger.record(edit self, patch: Patch, pumped_ml: Int, wind_ml: Int, runoff_ml: Int) {
+  proved require wind_ml >= 0 and runoff_ml >= 0 and wind_ml + runoff_ml <= pumped_ml
+  claim @meter_ml == old @meter_ml + pumped_ml
+
   @meter_ml += pumped_ml
   @wind_ml += wind_ml
   @runoff_ml += runoff_ml
