@@ -65,11 +65,28 @@ fn Arm.aligned_position_mm(self, number: InnerTowerNumber) -> Int {
 
 // How far a tower is clockwise of its line. The end tower defines its own.
 pub fn Arm.offset_mm(self, number: TowerNumber) -> Int {
+  // It's within a millimeter of the exact distance.
+  claim if number < tower_count {
+    spec scaled =
+      @tower(number).position_mm * (number + 1) - @tower(number + 1).position_mm * number
+    (result - 1) * (number + 1) < scaled <= result * (number + 1)
+  }
+
   if number == tower_count { 0 } else { @tower(number).position_mm - @aligned_position_mm(number) }
+}
+
+pub spec fn Arm.is_in_line(self) -> Bool {
+  every number in 1..tower_count { -500 <= @offset_mm(number) <= 500 }
+}
+
+pub spec fn Arm.is_still(self) -> Bool {
+  every tower in @towers { not tower.is_driving }
 }
 
 // The innermost tower that's too far out of line, if there is one.
 pub fn Arm.tower_out_of_line(self) -> TowerNumber? {
+  claim (result is none) == @is_in_line()
+
   for number in 1..tower_count {
     if @offset_mm(number).abs() > max_offset_mm { return number }
   }
@@ -101,6 +118,8 @@ pub fn Arm.stop_motors(edit self) {
 
 // Tows the inner towers into line with the end tower.
 pub fn Arm.realign(edit self) {
+  claim @is_in_line()
+
   for number in reverse 1..tower_count {
     @towers[number - 1].position_mm = @aligned_position_mm(number)
   }

@@ -44,6 +44,13 @@ pub type Machine {
   travel_left_mm: Int? = none,  // along the end tower's track, if the run has an end
   cycle: Cycle = Cycle {},
 }
+  claim @arm.is_in_line() or @mode is :faulted(_)
+  claim @mode is :running or (@arm.is_still() and every is_open in @is_open { not is_open })
+
+  // While a tower is out of line, only a repair moves the arm, and no water passes the meter.
+  claim every method except [repair] {
+    (old @arm).is_in_line() or (@arm == old @arm and @ledger == old @ledger)
+  }
 
 pub fn Machine.new() -> Machine { Machine {} }
 
@@ -86,19 +93,18 @@ pub fn Machine.start(edit self, direction: Direction, degrees: Degrees?) fails R
   @travel_left_mm = degrees.map(it => it * 1000 * tower_count)
 }
 
-fn Machine.halt(edit self, mode: Mode) {
-  @mode = mode
+// This doesn't clear a fault.
+pub fn Machine.stop(edit self) {
+  if @mode is not :running { return }
+  @mode = :stopped
   @arm.stop_motors()
   @is_open = [false; ring_count]
 }
 
-// This doesn't clear a fault.
-pub fn Machine.stop(edit self) {
-  if @mode is :running { @halt(:stopped) }
-}
-
 // A crew fills the mud holes that the towers stand in, and straightens the arm.
 pub fn Machine.repair(edit self) fails Refusal {
+  claim @ledger == old @ledger
+
   if @mode is not :faulted(_) { fail :no_fault }
   for number in 1..=tower_count {
     @ground.set_mud_hole(number, @arm.tower_sector(number), full_grip)
@@ -108,9 +114,9 @@ pub fn Machine.repair(edit self) fails Refusal {
   @mode = :stopped
 }
 
-fn Machine.find_fault(self) -> Fault? {
-  if @arm.tower_out_of_line() is some(number) { return :out_of_line(number) }
-  if @arm.grip(tower_count, @ground) == 0 { :end_tower_stuck } else { none }
+fn find_fault(towers: Arm, terrain: Ground) -> Fault? {
+  if towers.tower_out_of_line() is some(number) { return :out_of_line(number) }
+  if towers.grip(tower_count, terrain) == 0 { :end_tower_stuck } else { none }
 }
 
 // How much further the end tower may go in this cycle.
@@ -118,13 +124,24 @@ fn Machine.allowed_mm(self) -> Int {
   min(stride_mm - @cycle.moved_mm, @travel_left_mm else stride_mm)
 }
 
+// Moves the arm for a second. That leaves the sprinklers shut, until they've been checked for where
+// they went.
 fn Machine.travel(edit self) {
+  proved require @mode is :running
+
+  @is_open = [false; ring_count]
   moved_mm = @arm.drive(@direction, @allowed_mm(), @ground)
   @cycle.moved_mm += moved_mm
   @travel_left_mm = @travel_left_mm.map(left => left - moved_mm)
+  if find_fault(@arm, @ground) is some(fault) {
+    @mode = :faulted(fault)
+    @arm.stop_motors()
+  }
 }
 
 fn Machine.sprinkle(edit self, patch: Patch) {
+  proved require @mode is :running
+
   pumped_ml = nozzle_ml_per_second(patch.ring)
   wind_ml = drift_ml(pumped_ml, @wind_kmh)
   runoff_ml = @ground.soak(patch, pumped_ml - wind_ml)
@@ -133,6 +150,8 @@ fn Machine.sprinkle(edit self, patch: Patch) {
 
 // Waters for the second in which the arm came from `before` to where it is.
 fn Machine.water(edit self, before: Arm) {
+  proved require @mode is :running
+
   for ring in 0..ring_count {
     is_due = @cycle.seconds < @pulse_seconds(ring)
     (from, to) = (before.sprinkler_bearing(ring), @arm.sprinkler_bearing(ring))
@@ -149,13 +168,17 @@ fn Machine.advance_cycle(edit self) {
 }
 
 fn Machine.tick(edit self) {
+  // The water is off even in the second when a tower goes out of line.
+  claim @arm.is_in_line() or @ledger == old @ledger
+  claim old @mode is :running or (@arm == old @arm and @ledger == old @ledger)
+
   @seconds += 1
   if @seconds % ground.drying_interval_seconds == 0 { @ground.dry_one_step() }
   if @mode is not :running { return }
 
   before = @arm
   @travel()
-  if @find_fault() is some(fault) { return @halt(:faulted(fault)) }
+  if @mode is not :running { return }
   @water(before)
   @advance_cycle()
 }
