@@ -33,6 +33,8 @@ pub fn Patch.index(self) -> Int { @sector * ring_count + @ring }
 
 // A bearing can be any number of turns from north, either way.
 pub fn sector_at(bearing: Int) -> Sector {
+  claim result == bearing.floor_mod(360_000) / 5000
+
   bearing.floor_div(millidegrees_per_sector).floor_mod(sector_count)
 }
 

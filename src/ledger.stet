@@ -27,6 +27,9 @@ pub fn Ledger.map_ml(self) -> Int {
 pub fn Ledger.record(edit self, patch: Patch, pumped_ml: Int, wind_ml: Int, runoff_ml: Int) {
   proved require wind_ml >= 0 and runoff_ml >= 0 and wind_ml + runoff_ml <= pumped_ml
   claim @meter_ml == old @meter_ml + pumped_ml
+  claim every other: Patch {
+    other == patch or @applied_ml(other) == (old self).applied_ml(other)
+  }
 
   @meter_ml += pumped_ml
   @wind_ml += wind_ml

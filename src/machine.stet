@@ -46,6 +46,18 @@ pub type Machine {
 }
   claim @arm.is_in_line() or @mode is :faulted(_)
   claim @mode is :running or (@arm.is_still() and every is_open in @is_open { not is_open })
+  claim every ring in 0..ring_count {
+    if @is_open[ring] { not @map.excludes(ring, @arm.sprinkler_bearing(ring)) }
+  }
+
+  // An excluded patch is never credited with water.
+  claim every method {
+    every patch: Patch {
+      if (old @map).wanted(patch) is :excluded {
+        @ledger.applied_ml(patch) == (old @ledger).applied_ml(patch)
+      }
+    }
+  }
 
   // While a tower is out of line, only a repair moves the arm, and no water passes the meter.
   claim every method except [repair] {
@@ -56,6 +68,10 @@ pub fn Machine.new() -> Machine { Machine {} }
 
 // Each nozzle is sized for its ring, so that a second in every cycle comes to a millimeter.
 fn nozzle_ml_per_second(ring: Ring) -> Int { ml_per_mm(ring) / strides_per_sector }
+
+spec fn flow_ml(is_open: [Bool]) -> Int {
+  range_list(0, is_open.size).sum(ring => if is_open[ring] { 64 * (2 * ring + 1) } else { 0 })
+}
 
 // The wind carries off half a percent for each km/h.
 fn drift_ml(pumped_ml: Int, wind_kmh: WindKmh) -> Int { pumped_ml * wind_kmh / 200 }
@@ -140,7 +156,7 @@ fn Machine.travel(edit self) {
 }
 
 fn Machine.sprinkle(edit self, patch: Patch) {
-  proved require @mode is :running
+  proved require @mode is :running and @map.wanted(patch) is not :excluded
 
   pumped_ml = nozzle_ml_per_second(patch.ring)
   wind_ml = drift_ml(pumped_ml, @wind_kmh)
@@ -148,11 +164,27 @@ fn Machine.sprinkle(edit self, patch: Patch) {
   @ledger.record(patch, pumped_ml, wind_ml, runoff_ml)
 }
 
+// A sprinkler is shut, or else no part of its path since `before` was excluded.
+spec fn Machine.ran_clear(self, ring: Ring, before: Arm) -> Bool {
+  (from, to) = (before.sprinkler_bearing(ring), @arm.sprinkler_bearing(ring))
+  not @is_open[ring] or @map.excludes_nothing_between(ring, from, to)
+}
+
 // Waters for the second in which the arm came from `before` to where it is.
 fn Machine.water(edit self, before: Arm) {
   proved require @mode is :running
+  claim @ledger.meter_ml == old @ledger.meter_ml + flow_ml(@is_open)
+  claim every ring in 0..ring_count { @ran_clear(ring, before) }
 
   for ring in 0..ring_count {
+    invariant every done in 0..ring { @ran_clear(done, before) }
+    invariant @ledger.meter_ml == old @ledger.meter_ml + flow_ml(@is_open[..ring])
+    invariant every patch: Patch {
+      if @map.wanted(patch) is :excluded {
+        @ledger.applied_ml(patch) == (old @ledger).applied_ml(patch)
+      }
+    }
+
     is_due = @cycle.seconds < @pulse_seconds(ring)
     (from, to) = (before.sprinkler_bearing(ring), @arm.sprinkler_bearing(ring))
     @is_open[ring] = is_due and @map.is_clear_between(ring, from, to)
@@ -167,6 +199,21 @@ fn Machine.advance_cycle(edit self) {
   if @travel_left_mm == 0 { @stop() }
 }
 
+// One second of travel and water.
+fn Machine.work(edit self) {
+  proved require @mode is :running
+
+  // No sprinkler runs if any part of its path, either way, is over an excluded patch.
+  claim every ring in 0..ring_count { @ran_clear(ring, old @arm) }
+
+  // Water leaves by the open sprinklers and no others.
+  claim @ledger.meter_ml == old @ledger.meter_ml + flow_ml(@is_open)
+
+  before = @arm
+  @travel()
+  if @mode is :running { @water(before) }
+}
+
 fn Machine.tick(edit self) {
   // The water is off even in the second when a tower goes out of line.
   claim @arm.is_in_line() or @ledger == old @ledger
@@ -176,11 +223,8 @@ fn Machine.tick(edit self) {
   if @seconds % ground.drying_interval_seconds == 0 { @ground.dry_one_step() }
   if @mode is not :running { return }
 
-  before = @arm
-  @travel()
-  if @mode is not :running { return }
-  @water(before)
-  @advance_cycle()
+  @work()
+  if @mode is :running { @advance_cycle() }
 }
 
 pub fn Machine.run_for(edit self, seconds: Int) {

@@ -28,13 +28,35 @@ pub fn Prescription.set(edit self, patch: Patch, wanted: Wanted) {
   @patches[patch.index()] = wanted
 }
 
+pub spec fn Prescription.excludes(self, ring: Ring, bearing: Int) -> Bool {
+  @wanted(Patch { sector: field.sector_at(bearing), ring }) is :excluded
+}
+
+pub spec fn Prescription.excludes_nothing_between(self, ring: Ring, from: Int, to: Int) -> Bool {
+  every bearing: Int {
+    if from <= bearing <= to or to <= bearing <= from { not @excludes(ring, bearing) }
+  }
+}
+
 // Whether a sprinkler can go from one bearing to the other and never be over an excluded patch.
 pub fn Prescription.is_clear_between(self, ring: Ring, from: Int, to: Int) -> Bool {
+  claim result == @excludes_nothing_between(ring, from, to)
+
   first = min(from, to).floor_div(millidegrees_per_sector)
   last = max(from, to).floor_div(millidegrees_per_sector)
   for crossed in first..last + 1 {
+    invariant every bearing: Int {
+      if first * millidegrees_per_sector <= bearing < crossed * millidegrees_per_sector {
+        not @excludes(ring, bearing)
+      }
+    }
+
     patch = Patch { sector: crossed.floor_mod(sector_count), ring }
-    if @wanted(patch) is :excluded { return false }
+    if @wanted(patch) is :excluded {
+      // This is where the path first touches that patch.
+      prove @excludes(ring, max(min(from, to), crossed * millidegrees_per_sector))
+      return false
+    }
   }
 
   true
