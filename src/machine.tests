@@ -72,7 +72,7 @@ test "the deepest patch sets the speed, and the others get a share of the time" 
   expect machine.arm.tower(tower_count).position_mm == 200 * motor_mm_per_second / 4
 }
 
-test "one turn gives each patch of a patchwork its own depth, to within 3%" {
+test "one turn gives each patch of a patchwork its own depth, to within 1%" {
   var machine = Machine()
   machine.load_map(patchwork(each(1, 2), 20))
   machine.run_until_parked(each(Direction.all), 360)
@@ -80,7 +80,7 @@ test "one turn gives each patch of a patchwork its own depth, to within 3%" {
     for ring in 0..ring_count {
       patch = Patch { sector, ring }
       wanted_ml = machine.map.wanted(patch).mm() * ml_per_mm(ring)
-      expect (machine.ledger.applied_ml(patch) - wanted_ml).abs() * 100 <= wanted_ml * 3
+      expect (machine.ledger.applied_ml(patch) - wanted_ml).abs() * 100 <= wanted_ml
     }
   }
 }

@@ -19,6 +19,52 @@ fn Caller.ask(edit self, command: Str) -> Text {
   reply.strip_prefix("ok {@number}\n") else panic("the reply was {reply}")
 }
 
+// Returns the values on the line that begins with `name`.
+fn values(reply: Str, name: Str) -> List<Text> {
+  line = reply.lines().first_where(each => each.starts_with("{name} ")) else panic("no {name} line")
+  line.words().list()[1..].map(word => "{word}")
+}
+
+fn total_ml(reply: Str, name: Str) -> Int {
+  values(reply, name).sum(liters => liters.replace(".", "").to_int() else panic("not liters"))
+}
+
+// Uploads a map that gives every patch a value of its own, waters it and checks the books.
+fn water_a_turn(edit caller: Caller) {
+  blocks = List.filled_by(72, sector => {
+    depths = List.filled_by(28, ring => if ring == sector % 28 { "x" } else { "{20 + ring}" })
+    "{sector}/0-27={depths.join(",")}"
+  })
+
+  for command in ["map {blocks.join(" ")}", "wind 15", "start backward 360"] {
+    _ = caller.ask(command)
+  }
+
+  for _ in 0..6 { _ = caller.ask("skip 86400") }
+  status = caller.ask("status")
+  if values(status, "mode") != ["stopped"] { panic("the turn didn't finish: {status}") }
+
+  var credited_ml = total_ml(status, "wind_l") + total_ml(status, "runoff_l")
+  for sector in 0..72 {
+    reply = caller.ask("sector {sector}")
+    credited_ml += total_ml(reply, "applied_l")
+    for ring, liters in values(reply, "applied_l") {
+      if (liters == "0.000") != (ring == sector % 28) { panic("sector {sector} is wrong: {reply}") }
+    }
+  }
+
+  if credited_ml != total_ml(status, "meter_l") { panic("the liters don't add up: {status}") }
+}
+
+// A datagram full of blocks that each cover the field, and a day with every sprinkler running.
+fn send_the_largest_requests(edit caller: Caller) {
+  for command in ["map{" 0-71/0-27=5".repeat(5450)}", "start forward", "skip 86400"] {
+    _ = caller.ask(command)
+  }
+
+  if values(caller.ask("status"), "time") != ["{7 * 86_400}"] { panic("a week didn't pass") }
+}
+
 fn main() {
   program = Env.get("PROGRAM") else panic("PROGRAM isn't set")
   port = settings.port("PORT") else panic("PORT isn't set")
@@ -29,8 +75,8 @@ fn main() {
 
   :ok(socket) = Udp.connect("127.0.0.1", port) else panic("couldn't open a socket")
   var caller = Caller { socket }
-  _ = caller.ask("skip 86400")
-  if not caller.ask("status").starts_with("time 86400\n") { panic("the day didn't pass") }
+  water_a_turn(edit caller)
+  send_the_largest_requests(edit caller)
 
   if exec.stop(server, :term, 10s) is not :exited(0) { panic("the server didn't stop cleanly") }
 }
