@@ -16,3 +16,20 @@
 4. Each patch gets its own depth, whatever its neighbors want.
 5. A map is taken whole or not at all.
 6. A datagram that comes twice or late never repeats a command or undoes a newer one.
+
+## Other rules
+- The end tower moves in strides of 250 mm. For each stride, a sprinkler runs a second for each
+  millimeter that its patch wants. So a slipping end tower takes longer, but gives no more water.
+- `speed_percent` and `share_percent` are the plan for where the arm is, on firm ground, and are 0
+  unless it's running. `motor` and `valve` tell of the last second.
+- A map can be replaced, and a run reversed, without stopping. A new `start` replaces the old one's
+  degrees, and counts from where the arm is.
+- Every pass gives the wanted depth again, whatever the patch has had before.
+- The wind takes half a percent of the water for each km/h. It's calm at first.
+- The ground holds 30 mm, and the rest runs off, onto no other patch. It dries by 0.5 mm an hour,
+  which doesn't lower the water that's counted as applied.
+- A tower's wheels run on the outermost ring of its span, and lose 6% of their grip for each
+  millimeter there over 20. A repair doesn't dry the ground.
+- An end tower with no grip at all is a fault too, although the arm stays straight.
+- `stop` doesn't clear a fault, and the machine stays stopped after a repair.
+- Time that the server missed while it was suspended is made up, a simulated day at a time.
