@@ -50,6 +50,9 @@ pub type Machine {
     if @is_open[ring] { not @map.excludes(ring, @arm.sprinkler_bearing(ring)) }
   }
 
+  // Only the passing of time uses water.
+  claim every method except [run_for, tick, work, water, sprinkle] { @ledger == old @ledger }
+
   // An excluded patch is never credited with water.
   claim every method {
     every patch: Patch {
@@ -119,8 +122,6 @@ pub fn Machine.stop(edit self) {
 
 // A crew fills the mud holes that the towers stand in, and straightens the arm.
 pub fn Machine.repair(edit self) fails Refusal {
-  claim @ledger == old @ledger
-
   if @mode is not :faulted(_) { fail :no_fault }
   for number in 1..=tower_count {
     @ground.set_mud_hole(number, @arm.tower_sector(number), full_grip)
