@@ -48,6 +48,31 @@ test "a run without an end circles until it's stopped" {
   expect machine.arm.tower_bearing(tower_count) == 400_000
 }
 
+test "a start in the other direction reverses a run without a stop" {
+  (first, second) = each((Direction.forward, Direction.backward), (:backward, :forward))
+  var machine = Machine()
+  machine.start(first, none)
+  machine.run_for(280)
+  machine.start(second, none)
+  machine.run_for(700)
+  expect machine.mode == :running and machine.direction == second
+  expect machine.arm.tower_bearing(tower_count) == 3000 * second.sign
+}
+
+test "a new start replaces the old one's degrees, and counts from where the arm is" {
+  var machine = Machine()
+  machine.start(:forward, 3)
+  machine.run_for(140)
+  if each(false, true) { machine.stop() }
+
+  // The first run had two degrees left. Without an end, 1,400 s is ten degrees.
+  (degrees, bearing) = each<(Degrees?, Int)>((1, 2000), (5, 6000), (none, 11_000))
+  machine.start(:forward, degrees)
+  machine.run_for(1400)
+  expect machine.arm.tower_bearing(tower_count) == bearing
+  expect (machine.mode == :running) == (degrees is none)
+}
+
 test "a patch's area is that of its part of the circle" {
   ring_width_m = 360.0 / math.tau / 4.0
   for ring in 0..ring_count {
@@ -113,6 +138,32 @@ test "stopping and starting every second gives no extra water" {
   }
 
   expect jerky.ledger.patches_ml == steady.ledger.patches_ml
+}
+
+test "uploading the same map during a run changes neither the water nor the pace" {
+  blocks = "0-71/0=20 0-71/1=1 0-71/27=7"
+  var steady = machine_with(blocks), reloaded = machine_with(blocks)
+  steady.start(:forward, none)
+  steady.run_for(210)
+  reloaded.start(:forward, none)
+  interval = each(1, 7)
+  for _ in 0..210 / interval {
+    reloaded.load_map(steady.map)
+    reloaded.run_for(interval)
+  }
+
+  expect reloaded.ledger == steady.ledger and reloaded.arm == steady.arm
+}
+
+test "a new map takes effect at once, and shuts a sprinkler whose patch it excludes" {
+  var machine = machine_with("0/0-1=20")
+  machine.start(:forward, none)
+  machine.run_for(3)
+  machine.load_map(machine_with("0/0-1=x,8").map)
+  expect machine.mode == :running and not machine.is_open[0]
+
+  machine.run_for(5)
+  expect machine.ledger.patches_ml[..2] == [3 * 64, 8 * 192]
 }
 
 test "the wind takes its share before the water lands" {
@@ -192,10 +243,38 @@ test "a slipping tower keeps up with a slow machine, but not with a fast one" {
   expect slow.mode == :stopped and fast.mode == :faulted(:out_of_line(6))
 }
 
-test "a stuck end tower stops the machine" {
+test "a stuck end tower stops the machine, until a repair fills its hole" {
   var machine = machine_with("0-71/0-27=5")
   machine.set_mud_hole(tower_count, 1, 0)
   machine.run_until_parked(:forward, 20)
   expect machine.mode == :faulted(:end_tower_stuck)
   expect machine.arm.tower_bearing(tower_count) == 5000
+
+  machine.repair()
+  machine.run_until_parked(:forward, 10)
+  expect machine.mode == :stopped and machine.arm.tower_bearing(tower_count) == 15_000
+}
+
+test "a repair fills the hole under every tower, but fills no other and dries nothing" {
+  var machine = machine_with("0/0-27=5")
+  machine.run_until_parked(:forward, 2)
+  for number in 1..=tower_count {
+    machine.set_mud_hole(number, 0, 0)
+    machine.set_mud_hole(number, 1, 30)
+  }
+
+  machine.run_until_parked(:forward, 1)
+  before = machine
+  machine.repair()
+  expect machine.mode == :stopped
+  expect machine.arm.tower(tower_count) == before.arm.tower(tower_count)
+  for number in 1..=tower_count {
+    expect machine.ground.grip(number, 0) == 100 and machine.ground.grip(number, 1) == 30
+    expect machine.arm.offset_mm(number) == 0
+  }
+
+  for ring in 0..ring_count {
+    patch = Patch { sector: 0, ring }
+    expect machine.ground.held_ml(patch) == before.ground.held_ml(patch) > 0
+  }
 }
