@@ -56,6 +56,29 @@ test "polls show where the towers are" {
   })
 }
 
+test "the session in README.md gets the reply that's shown there" {
+  with_server("0", () => {
+    changes = ["map 0-71/0-27=10 2-3/8-11=x", "wind 12", "mud 5 6 0", "start forward 360"]
+    for at, change in changes { expect send("ann", "{at + 1} {change}") == "ok {at + 1}\n" }
+    expect send("ann", "5 skip 10000") == "ok 5\n"
+    expect send("ann", "6 status") == """
+      ok 6
+      time 10000
+      mode faulted out_of_line 5
+      direction forward
+      bearing 30.107
+      speed_percent 0.0
+      mud 5
+      wind_kmh 12
+      meter_l 408341.504
+      map_l 383949.081
+      wind_l 24392.423
+      runoff_l 0.000
+
+      """
+  })
+}
+
 test "a map replaces the last one, whole or not at all" {
   with_server("0", () => {
     expect send("ann", "1 map 3/0-27=9 3/1-2=x,4") == "ok 1\n"

@@ -2,6 +2,65 @@ import ./field { Direction }
 import ./ground { Grip }
 import ./machine { Degrees, WindKmh }
 import ./prescription { Prescription, Wanted }
+import ./request
+
+fn machine_after(commands: [Str]) -> Machine {
+  var machine = Machine()
+  for text in commands {
+    received = request.read("1 {text}") else panic("that's a request")
+    :change(change) = (received.command() catch _ { panic("{text} is malformed") })
+      else panic("{text} isn't a change")
+    apply(edit machine, change) catch _ { panic("{text} was refused") }
+  }
+
+  machine
+}
+
+test "a sector tells apart what's wanted, what was applied and what the soil still holds" {
+  // Two degrees are two fifths of the sector, the wind takes an eighth, and four hours dry 2 mm.
+  machine = machine_after(["map 0/0-2=20,x,5", "wind 25", "start forward 2", "skip 14400"])
+  expect show(machine, :sector(0)) == [
+    "time 14400",
+    "wanted_mm 20 x 5{" 0".repeat(25)}",
+    "applied_mm 7.0 0.0 1.8{" 0.0".repeat(25)}",
+    "applied_l 62.720 0.000 78.400{" 0.000".repeat(25)}",
+    "soil_mm 5.0 0.0 0.0{" 0.0".repeat(25)}",
+  ]
+}
+
+test "the towers of a bent arm each show their own bearing, offset, motor and grip" {
+  // Tower 7 goes 560 mm. Tower 5 starts after 2 s, and makes 180 of the 400 mm to its line.
+  machine = machine_after(["mud 1 0 80", "mud 5 0 20", "mud 7 0 60", "start forward", "skip 20"])
+  expect show(machine, :towers) == [
+    "tower 1 bearing 0.000 offset_mm -36 motor off grip 80",
+    "tower 2 bearing 0.036 offset_mm 0 motor on grip 100",
+    "tower 3 bearing 0.036 offset_mm 0 motor on grip 100",
+    "tower 4 bearing 0.036 offset_mm 0 motor on grip 100",
+    "tower 5 bearing 0.036 offset_mm -220 motor on grip 20",
+    "tower 6 bearing 0.080 offset_mm 0 motor on grip 100",
+    "tower 7 bearing 0.080 offset_mm 0 motor on grip 60",
+  ]
+}
+
+test "any tower that has lost grip is listed as in mud" {
+  tower = each(1..tower_count + 1)
+  expect show(machine_after(["mud {tower} 0 99"]), :status).has("mud {tower}")
+}
+
+test "a stuck end tower shows as a fault of its own" {
+  machine = machine_after(["mud 7 0 0", "start forward", "skip 1"])
+  expect show(machine, :status).has("mode faulted stuck 7")
+}
+
+test "shares and speeds are rounded to the nearest tenth" {
+  machine = machine_after(["map 0/0-2=9,6,3", "start forward"])
+  expect show(machine, :status).has("speed_percent 55.6")
+  expect show(machine, :sprinklers) == [
+    "sector{" 0".repeat(28)}",
+    "share_percent 100.0 66.7 33.3{" 0.0".repeat(25)}",
+    "valve{" off".repeat(28)}",
+  ]
+}
 
 // The arm stays close to north in these runs, so the maps and the mud are put there.
 table NearNorth | sector: Sector {
