@@ -195,6 +195,16 @@ test "soaked ground sheds water until it has dried" {
   expect machine.ledger.applied_ml(patch) == 30 * 8960 + 7 * 1120
 }
 
+test "the ground dries on each quarter of an hour" {
+  patch = Patch { sector: 0, ring: 0 }
+  var machine = machine_with("0/0=5")
+  machine.start(:forward, 2)
+  machine.run_for(899)
+  expect machine.ground.held_ml(patch) == 2 * 8960
+  machine.run_for(1)
+  expect machine.ground.held_ml(patch) == 2 * 8960 - 1120
+}
+
 test "heavy watering turns a tower's own track to mud" {
   var machine = machine_with("0/11=40")
   machine.start(:forward, none)

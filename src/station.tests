@@ -16,6 +16,29 @@ test "a caller on another machine has to pad its polls, and 400 bytes is enough"
   expect station.hear(poll.pad_end(400), now).starts_with("ok ")
 }
 
+test "a poll from another machine is answered if it's a third of its reply's size" {
+  now = Clock.monotonic()
+  var station = Station(0, now)
+  poll = "{each(1, 10, 100)} status"
+  reply = station.hear(poll.pad_end(400), now)
+  third = reply.size.ceil_div(3)
+  expect station.hear(poll.pad_end(third), now) == reply
+  expect station.hear(poll.pad_end(third - 1), now).ends_with(" needs_padding\n")
+}
+
+test "a change takes effect when it arrives, and not at the clock's last tick" {
+  started = Clock.monotonic()
+  var station = Station(3600, started)
+  expect station.hear("1 start forward", started + 100ms) == "ok 1\n"
+  expect station.hear("2 stop", started + 450ms) == "ok 2\n"
+
+  // A request can get in between the clock being read for a tick and the tick itself.
+  station.catch_up(started + 400ms)
+  station.catch_up(started + 1s)
+  expect station.machine.seconds == 3600
+  expect station.machine.arm.tower_bearing(7) == 9000
+}
+
 test "time that a suspended server missed is made up a day at a time" {
   started = Clock.monotonic()
   var station = Station(3600, started)

@@ -1,0 +1,40 @@
+fn parse(text: Str) -> Command fails Malformed {
+  (read("1 {text}") else panic("that's a request")).command()
+}
+
+test "each command is read with its arguments, up to their limits" {
+  expect parse("sector 0") == :poll(:sector(0)) and parse("sector 71") == :poll(:sector(71))
+  expect parse("start forward") == :change(:start(:forward, none))
+  expect parse("start forward 1") == :change(:start(:forward, 1))
+  expect parse("start backward 36000") == :change(:start(:backward, 36_000))
+  expect parse("wind 0") == :change(:wind(0)) and parse("wind 100") == :change(:wind(100))
+  expect parse("mud 1 0 100") == :change(:mud(1, 0, 100))
+  expect parse("mud 7 71 0") == :change(:mud(7, 71, 0))
+  expect parse("skip 0") == :change(:skip(0)) and parse("skip 86400") == :change(:skip(86_400))
+}
+
+test "an argument that's out of range, missing or left over is refused" {
+  text = each(
+    "sector 72",
+    "sector",
+    "sector 1 2",
+    "start",
+    "start forward 36001",
+    "start forward -1",
+    "start forward 1 2",
+    "stop now",
+    "repair 5",
+    "wind 101",
+    "wind 1.5",
+    "wind 1 2",
+    "mud 8 0 0",
+    "mud 1 72 0",
+    "mud 1 0 101",
+    "mud 1 0",
+    "mud 1 0 0 0",
+    "skip -1",
+    "skip 1 2",
+    "skip 99999999999999999999",
+  )
+  expect parse(text) fails :bad_arguments
+}
