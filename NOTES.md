@@ -20,8 +20,14 @@
 ## Other rules
 - The end tower moves in strides of 250 mm. For each stride, a sprinkler runs a second for each
   millimeter that its patch wants. So a slipping end tower takes longer, but gives no more water.
+- A stride's water is for the sector that the end tower takes it in. A sprinkler that trails is
+  shut until it reaches that sector, and the arm then waits while it makes up what it missed.
+- A sprinkler on the very edge of a sector can still water it, unless the patch across the edge is
+  excluded. What a patch misses is given the next time its sprinkler is there, unless a new map
+  changes that patch.
 - `speed_percent` and `share_percent` are the plan for where the arm is, on firm ground, and are 0
-  unless it's running. `motor` and `valve` tell of the last second.
+  unless it's running. A sprinkler that's waiting to reach its patch has a share of 0, and making up
+  shows only in `valve`. `motor` and `valve` tell of the last second.
 - A map can be replaced, and a run reversed, without stopping. A new `start` replaces the old one's
   degrees, and counts from where the arm is.
 - Every pass gives the wanted depth again, whatever the patch has had before.

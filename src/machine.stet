@@ -1,13 +1,18 @@
 // The whole irrigator, which advances one simulated second at a time.
 //
-// It works in cycles. In each, the end tower takes one stride, and each sprinkler runs for as many
-// seconds as its patch wants millimeters. The next cycle waits for both. So the deepest patch under
-// the arm sets the speed, and a patch's depth doesn't depend on how long the cycles take.
+// It works in cycles. In each, the end tower takes one stride, and each patch of that stride's
+// sector is owed as many seconds of its sprinkler as it wants millimeters. The next cycle waits for
+// both. So the deepest patch sets the speed, and a patch's depth doesn't depend on how long the
+// cycles take.
+//
+// The inner towers trail by a few strides, and by more at some times than at others. So a sprinkler
+// may reach a sector late, and then makes up what its patch is owed.
 
 import ./arm { Arm, motor_mm_per_second }
+import ./backlog { Backlog }
 import ./field {
   Direction, Patch, Ring, Sector, TowerNumber, ml_per_mm, millidegrees_per_sector, ring_count,
-  tower_count,
+  sector_count, tower_count,
 }
 import ./ground { Grip, Ground, full_grip }
 import ./ledger { Ledger }
@@ -43,6 +48,7 @@ pub type Machine {
   pub readonly is_open: [Bool; ring_count] = [false; ring_count],  // each ring's sprinkler
   travel_left_mm: Int? = none,  // along the end tower's track, if the run has an end
   cycle: Cycle = Cycle {},
+  backlog: Backlog = Backlog(),
 }
   claim @arm.is_in_line() or @mode is :faulted(_)
   claim @mode is :running or (@arm.is_still() and every is_open in @is_open { not is_open })
@@ -79,21 +85,56 @@ spec fn flow_ml(is_open: [Bool]) -> Int {
 // The wind carries off half a percent for each km/h.
 fn drift_ml(pumped_ml: Int, wind_kmh: WindKmh) -> Int { pumped_ml * wind_kmh / 200 }
 
-// For how much of each cycle a sprinkler runs, where it is now.
-pub fn Machine.pulse_seconds(self, ring: Ring) -> DepthMm {
-  @map.wanted(@arm.patch_under(ring)).mm()
+// The sector that this cycle waters. Each gets the same number of strides, since one that crosses
+// an edge counts for the sector that it enters, and one that only reaches an edge doesn't.
+fn Machine.stride_sector(self) -> Sector {
+  position_mm = @arm.tower(tower_count).position_mm
+  left_mm = stride_mm - @cycle.moved_mm
+  last_mm = match @direction {
+    :forward => position_mm + left_mm - 1
+    :backward => position_mm - left_mm
+  }
+
+  field.sector_at(last_mm.floor_div(tower_count))
 }
 
-// How long a cycle takes where the arm is now, on firm ground.
+// Where a sprinkler's water lands. On the very edge of the stride's sector it's still over that
+// one, so that it can finish its pulse there.
+fn Machine.watered_patch(self, ring: Ring) -> Patch {
+  (bearing, sector) = (@arm.sprinkler_bearing(ring), @stride_sector())
+  is_over_stride = field.sector_at(bearing - 1) == sector
+  Patch { sector: if is_over_stride { sector } else { field.sector_at(bearing) }, ring }
+}
+
+// For how much of each cycle a sprinkler runs, where it is now.
+pub fn Machine.pulse_seconds(self, ring: Ring) -> DepthMm {
+  patch = @watered_patch(ring)
+  is_waiting = patch.sector != @stride_sector() or @map.wanted(@arm.patch_under(ring)) is :excluded
+  if is_waiting { 0 } else { @map.wanted(patch).mm() }
+}
+
+// How long a cycle takes where the arm is now, on firm ground and with nothing to make up.
 pub fn Machine.cycle_seconds(self) -> Int {
+  sector = @stride_sector()
   var longest = stride_seconds
-  for ring in 0..ring_count { longest = max(longest, @pulse_seconds(ring)) }
+  for ring in 0..ring_count {
+    longest = max(longest, @map.wanted(Patch { sector, ring }).mm())
+  }
+
   longest
 }
 
-// The sprinklers stay shut until the next second has checked them against the new map.
+// The sprinklers stay shut until the next second has checked them against the new map. What a patch
+// is owed was for its old depth, so a change cancels it.
 pub fn Machine.load_map(edit self, take map: Prescription) {
   @is_open = [false; ring_count]
+  for sector in 0..sector_count {
+    for ring in 0..ring_count {
+      patch = Patch { sector, ring }
+      if map.wanted(patch) != @map.wanted(patch) { @backlog.cancel(patch) }
+    }
+  }
+
   @map = map
 }
 
@@ -156,6 +197,15 @@ fn Machine.travel(edit self) {
   }
 }
 
+// Each patch of the stride's sector is owed this second, unless it has had its pulse.
+fn Machine.order_water(edit self) {
+  sector = @stride_sector()
+  for ring in 0..ring_count {
+    patch = Patch { sector, ring }
+    if @cycle.seconds < @map.wanted(patch).mm() { @backlog.add_second(patch) }
+  }
+}
+
 fn Machine.sprinkle(edit self, patch: Patch) {
   proved require @mode is :running and @map.wanted(patch) is not :excluded
 
@@ -163,6 +213,7 @@ fn Machine.sprinkle(edit self, patch: Patch) {
   wind_ml = drift_ml(pumped_ml, @wind_kmh)
   runoff_ml = @ground.soak(patch, pumped_ml - wind_ml)
   @ledger.record(patch, pumped_ml, wind_ml, runoff_ml)
+  @backlog.pay_second(patch)
 }
 
 // A sprinkler is shut, or else no part of its path since `before` was excluded.
@@ -186,16 +237,26 @@ fn Machine.water(edit self, before: Arm) {
       }
     }
 
-    is_due = @cycle.seconds < @pulse_seconds(ring)
+    patch = @watered_patch(ring)
+    is_due = @backlog.owed_seconds(patch) > 0
     (from, to) = (before.sprinkler_bearing(ring), @arm.sprinkler_bearing(ring))
     @is_open[ring] = is_due and @map.is_clear_between(ring, from, to)
-    if @is_open[ring] { @sprinkle(@arm.patch_under(ring)) }
+    if @is_open[ring] { @sprinkle(patch) }
   }
+}
+
+// A sprinkler that's shut doesn't count, since it may have to move before it can run.
+fn Machine.is_making_up(self) -> Bool {
+  for ring in 0..ring_count {
+    if @is_open[ring] and @backlog.owed_seconds(@watered_patch(ring)) > 0 { return true }
+  }
+
+  false
 }
 
 fn Machine.advance_cycle(edit self) {
   @cycle.seconds += 1
-  if @allowed_mm() > 0 or @cycle.seconds < @cycle_seconds() { return }
+  if @allowed_mm() > 0 or @cycle.seconds < @cycle_seconds() or @is_making_up() { return }
   @cycle = Cycle {}
   if @travel_left_mm == 0 { @stop() }
 }
@@ -212,7 +273,9 @@ fn Machine.work(edit self) {
 
   before = @arm
   @travel()
-  if @mode is :running { @water(before) }
+  if @mode is not :running { return }
+  @order_water()
+  @water(before)
 }
 
 fn Machine.tick(edit self) {

@@ -97,17 +97,86 @@ test "the deepest patch sets the speed, and the others get a share of the time" 
   expect machine.arm.tower(tower_count).position_mm == 200 * motor_mm_per_second / 4
 }
 
-test "one turn gives each patch of a patchwork its own depth, to within 1%" {
-  var machine = Machine()
-  machine.load_map(patchwork(each(1, 2), 20))
-  machine.run_until_parked(each(Direction.all), 360)
+// The ground has to have room for the map's water, since runoff would show as a shortfall.
+fn Machine.expect_a_turn_within_one_percent(edit self, direction: Direction) {
+  before = @ledger
+  @run_until_parked(direction, 360)
   for sector in 0..sector_count {
     for ring in 0..ring_count {
       patch = Patch { sector, ring }
-      wanted_ml = machine.map.wanted(patch).mm() * ml_per_mm(ring)
-      expect (machine.ledger.applied_ml(patch) - wanted_ml).abs() * 100 <= wanted_ml
+      wanted_ml = @map.wanted(patch).mm() * ml_per_mm(ring)
+      given_ml = @ledger.applied_ml(patch) - before.applied_ml(patch)
+      expect (given_ml - wanted_ml).abs() * 100 <= wanted_ml
     }
   }
+}
+
+test "one turn gives each patch of a patchwork its own depth, to within 1%" {
+  var machine = Machine()
+  machine.load_map(patchwork(each(1, 2), 20))
+  machine.expect_a_turn_within_one_percent(each(Direction.all))
+}
+
+test "the first turn is within 1% beside north, where the inner towers start late" {
+  var machine = machine_with(each("0-71/0-27=1", "0/0-27=10", "71/0-27=1 0/0-27=x"))
+  machine.expect_a_turn_within_one_percent(each(Direction.all))
+}
+
+test "a turn is within 1% wherever an earlier run parked" {
+  var machine = Machine()
+  machine.run_until_parked(each(Direction.all), each(5, 7))
+  machine.load_map(patchwork(3, 7))
+  machine.expect_a_turn_within_one_percent(each(Direction.all))
+}
+
+test "every sprinkler gives every depth, up to the deepest" {
+  // One degree is a fifth of a sector, so even 100 mm doesn't soak the ground.
+  depth = each(0..101)
+  var machine = machine_with("0/0-27={depth}")
+  machine.run_until_parked(:forward, 1)
+  for ring in 0..ring_count {
+    expect machine.ledger.applied_ml(Patch { sector: 0, ring }) * 5 == depth * ml_per_mm(ring)
+  }
+
+  expect machine.seconds == 28 * max(depth, 5)
+}
+
+test "a pass gives the deepest patch all of its water, though it turns the track to mud" {
+  ring = each(0, 3, 27)
+  var machine = machine_with("1/{ring}=100 70/{ring}=100")
+  machine.run_until_parked(each(Direction.all), 11)
+  expect machine.mode == :stopped and machine.ledger.meter_ml == 100 * ml_per_mm(ring)
+}
+
+// Tower 1 bogs down just short of sector 1, and the end tower goes on into it.
+fn machine_with_a_trailing_span() -> Machine {
+  var machine = machine_with("0/0=5 1/0=10")
+  machine.start(:forward, none)
+  machine.run_for(680)
+  machine.set_mud_hole(1, 0, 0)
+  machine.run_for(60)
+  machine
+}
+
+test "a sprinkler that trails waits for its next patch, and then makes up what it missed" {
+  var machine = machine_with_a_trailing_span()
+  expect machine.mode == :running and machine.arm.patch_under(0).sector == 0
+  expect not machine.is_open[0] and machine.pulse_seconds(0) == 0
+
+  machine.set_mud_hole(1, 0, 100)
+  machine.run_for(2000)
+  expect machine.ledger.applied_ml(Patch { sector: 0, ring: 0 }) == 5 * 8960
+  expect machine.ledger.applied_ml(Patch { sector: 1, ring: 0 }) == 10 * 8960
+}
+
+test "a new map cancels what a patch has missed only if it changes that patch" {
+  // Four of the sector's 140 strides went by.
+  (block, seconds) = each(("1/0=10", 140 * 10), ("1/0=2", 136 * 2), ("1/0=0", 0), ("1/0=x", 0))
+  var machine = machine_with_a_trailing_span()
+  machine.load_map(machine_with("0/0=7 {block}").map)
+  machine.set_mud_hole(1, 0, 100)
+  machine.run_for(2000)
+  expect machine.ledger.applied_ml(Patch { sector: 1, ring: 0 }) == seconds * 64
 }
 
 test "a sprinkler is shut in the seconds when it enters and leaves an excluded patch" {

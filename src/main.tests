@@ -70,9 +70,9 @@ test "the session in README.md gets the reply that's shown there" {
       speed_percent 0.0
       mud 5
       wind_kmh 12
-      meter_l 408341.504
-      map_l 383949.081
-      wind_l 24392.423
+      meter_l 408326.144
+      map_l 383934.636
+      wind_l 24391.508
       runoff_l 0.000
 
       """
@@ -105,10 +105,10 @@ test "polls show the speed, each sprinkler's share and the water applied" {
     expect send("ann", "4 skip 3600") == "ok 4\n"
     expect status("mode") == "stopped" and status("speed_percent") == "0.0"
 
-    // The last stride takes the outermost sprinkler into sector 1, with 15 s of its pulse to go.
-    expect poll("sector 0", "applied_mm").ends_with(" 0.0 5.0 19.9")
-    expect poll("sector 0", "applied_l").ends_with(" 0.000 2374.400 9803.200")
-    expect status("meter_l") == "12177.600" and status("map_l") == "12177.600"
+    // The last stride takes the outermost sprinkler to the sector's edge, where it ends its pulse.
+    expect poll("sector 0", "applied_mm").ends_with(" 0.0 5.0 20.0")
+    expect poll("sector 0", "applied_l").ends_with(" 0.000 2374.400 9856.000")
+    expect status("meter_l") == "12230.400" and status("map_l") == "12230.400"
   })
 }
 
