@@ -29,7 +29,8 @@
   unless it's running. A sprinkler that's waiting to reach its patch has a share of 0, and making up
   shows only in `valve`. `motor` and `valve` tell of the last second.
 - A map can be replaced, and a run reversed, without stopping. A new `start` replaces the old one's
-  degrees, and counts from where the arm is.
+  degrees, and counts from where the arm is. A stride that one run began is finished by the next,
+  and is watered only once.
 - Every pass gives the wanted depth again, whatever the patch has had before.
 - The wind takes half a percent of the water for each km/h. It's calm at first.
 - The ground holds 30 mm, and the rest runs off, onto no other patch. It dries by 0.5 mm an hour,

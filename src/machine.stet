@@ -257,7 +257,9 @@ fn Machine.is_making_up(self) -> Bool {
 fn Machine.advance_cycle(edit self) {
   @cycle.seconds += 1
   if @allowed_mm() > 0 or @cycle.seconds < @cycle_seconds() or @is_making_up() { return }
-  @cycle = Cycle {}
+
+  // A run can end partway through a stride, whose water mustn't be given again by the next run.
+  if @cycle.moved_mm == stride_mm { @cycle = Cycle {} }
   if @travel_left_mm == 0 { @stop() }
 }
 

@@ -209,6 +209,19 @@ test "stopping and starting every second gives no extra water" {
   expect jerky.ledger.patches_ml == steady.ledger.patches_ml
 }
 
+test "runs that park partway through a stride give no extra water" {
+  // Each pair of runs goes 7,050 mm, so five of them come to 141 strides.
+  var machine = machine_with("0-1/27=10")
+  for _ in 0..5 {
+    machine.start(:forward, none)
+    machine.run_for(1)
+    machine.run_until_parked(:forward, 1)
+  }
+
+  expect machine.arm.tower(tower_count).position_mm == 141 * 250
+  expect machine.ledger.meter_ml * 140 == 141 * 10 * ml_per_mm(27)
+}
+
 test "uploading the same map during a run changes neither the water nor the pace" {
   blocks = "0-71/0=20 0-71/1=1 0-71/27=7"
   var steady = machine_with(blocks), reloaded = machine_with(blocks)
