@@ -129,6 +129,28 @@ test "a turn is within 1% wherever an earlier run parked" {
   machine.expect_a_turn_within_one_percent(each(Direction.all))
 }
 
+// Short moves leave the arm near a sector's edge, bent either way and partway through a stride.
+type Brief = Int where 0 <= it <= 40
+type Moves = List<(Direction, Brief)> where it.size <= 4
+type Shallow = Int where 1 <= it <= 8
+
+test "a turn is within 1% however the arm was moved before" (
+  moves: Moves,
+  seed: u64,
+  deepest: Shallow,
+  direction: Direction,
+) {
+  set_time_limit(120s)
+  var machine = Machine()
+  for (way, seconds) in moves {
+    machine.start(way, none)
+    machine.run_for(seconds)
+  }
+
+  machine.load_map(patchwork(seed, deepest))
+  machine.expect_a_turn_within_one_percent(direction)
+}
+
 test "every sprinkler gives every depth, up to the deepest" {
   // One degree is a fifth of a sector, so even 100 mm doesn't soak the ground.
   depth = each(0..101)
@@ -207,6 +229,28 @@ test "stopping and starting every second gives no extra water" {
   }
 
   expect jerky.ledger.patches_ml == steady.ledger.patches_ml
+}
+
+test "a stop just past a sector's edge loses none of what the trailing sprinklers have missed" {
+  var machine = machine_with("0/0-27=x 71/0-27=5")
+  machine.start(:backward, none)
+  machine.run_for(each(0..30))
+  machine.stop()
+  machine.run_until_parked(:backward, 6)
+  for ring in 0..ring_count {
+    expect machine.ledger.applied_ml(Patch { sector: 71, ring }) == 5 * ml_per_mm(ring)
+  }
+}
+
+test "a pulse that an excluded neighbor cuts short is made up on the way back" {
+  patch = Patch { sector: 0, ring: 27 }
+  var machine = machine_with("0/27=10 1/27=x")
+  machine.run_until_parked(:forward, 5)
+  expect machine.ledger.applied_ml(patch) == (1400 - 5) * 3520
+  expect not machine.is_open[27] and machine.seconds == 1400
+
+  machine.run_until_parked(:backward, 5)
+  expect machine.ledger.applied_ml(patch) == 2 * 1400 * 3520
 }
 
 test "runs that park partway through a stride give no extra water" {
