@@ -34,7 +34,7 @@ pub type Mode = stopped | running | faulted(Fault)
 pub type Refusal = needs_repair | no_fault
 
 // How much of the current cycle is done.
-data Cycle { seconds: Int = 0, moved_mm: Int = 0 }
+data Cycle { seconds: Size = 0, moved_mm: Int = 0 }
 
 pub type Machine {
   pub readonly seconds: Int = 0,
@@ -54,6 +54,11 @@ pub type Machine {
   claim @mode is :running or (@arm.is_still() and every is_open in @is_open { not is_open })
   claim every ring in 0..ring_count {
     if @is_open[ring] { not @map.excludes(ring, @arm.sprinkler_bearing(ring)) }
+  }
+
+  // A patch that's excluded, or wants no water, is never owed any.
+  claim every patch: Patch {
+    @map.wanted(patch).mm() > 0 or @backlog.owed_seconds(patch) == 0
   }
 
   // Only the passing of time uses water.
@@ -197,17 +202,31 @@ fn Machine.travel(edit self) {
   }
 }
 
-// Each patch of the stride's sector is owed this second, unless it has had its pulse.
+// Each patch of the stride's sector is owed a second for each of the cycle's first seconds, up to
+// its own depth.
+spec fn Machine.ordered_seconds(self, patch: Patch) -> Int {
+  if patch.sector == @stride_sector() and @cycle.seconds < @map.wanted(patch).mm() { 1 } else { 0 }
+}
+
 fn Machine.order_water(edit self) {
+  claim every patch: Patch {
+    @backlog.owed_seconds(patch) == (old @backlog).owed_seconds(patch) + @ordered_seconds(patch)
+  }
+
   sector = @stride_sector()
   for ring in 0..ring_count {
+    invariant every patch: Patch {
+      spec added = if patch.ring < ring { (old self).ordered_seconds(patch) } else { 0 }
+      @backlog.owed_seconds(patch) == (old @backlog).owed_seconds(patch) + added
+    }
+
     patch = Patch { sector, ring }
     if @cycle.seconds < @map.wanted(patch).mm() { @backlog.add_second(patch) }
   }
 }
 
 fn Machine.sprinkle(edit self, patch: Patch) {
-  proved require @mode is :running and @map.wanted(patch) is not :excluded
+  proved require @mode is :running and @backlog.owed_seconds(patch) > 0
 
   pumped_ml = nozzle_ml_per_second(patch.ring)
   wind_ml = drift_ml(pumped_ml, @wind_kmh)
