@@ -97,6 +97,11 @@ pub fn Arm.tower_out_of_line(self) -> TowerNumber? {
 // Runs the motors for a second, in which the end tower goes at most `allowed_mm`. Returns how far
 // it went.
 pub fn Arm.drive(edit self, direction: Direction, allowed_mm: Int, terrain: Ground) -> Int {
+  claim @tower(tower_count).position_mm
+    == (old self).tower(tower_count).position_mm + result * direction.sign
+  claim result <= allowed_mm and result <= 50
+  claim if allowed_mm >= 0 { result >= 0 }
+
   end_step_mm = min(allowed_mm, @mm_per_second(tower_count, terrain))
   @towers[tower_count - 1].is_driving = allowed_mm > 0
   @towers[tower_count - 1].position_mm += end_step_mm * direction.sign

@@ -12,7 +12,7 @@ import ./arm { Arm, motor_mm_per_second }
 import ./backlog { Backlog }
 import ./field {
   Direction, Patch, Ring, Sector, TowerNumber, ml_per_mm, millidegrees_per_sector, ring_count,
-  sector_count, tower_count,
+  tower_count,
 }
 import ./ground { Grip, Ground, full_grip }
 import ./ledger { Ledger }
@@ -61,13 +61,20 @@ pub type Machine {
     @map.wanted(patch).mm() > 0 or @backlog.owed_seconds(patch) == 0
   }
 
+  // No command begins the cycle again, which would repeat its pulses, or changes what's owed,
+  // except that a map can cancel it.
+  claim every method except [run_for, tick, work, travel, advance_cycle] { @cycle == old @cycle }
+  claim every method except [run_for, tick, work, order_water, water, sprinkle, load_map] {
+    @backlog == old @backlog
+  }
+
   // Only the passing of time uses water.
   claim every method except [run_for, tick, work, water, sprinkle] { @ledger == old @ledger }
 
-  // An excluded patch is never credited with water.
+  // A patch that's excluded, or wants no water, is never credited with any.
   claim every method {
     every patch: Patch {
-      if (old @map).wanted(patch) is :excluded {
+      if (old @map).wanted(patch) is :excluded | :depth(0) {
         @ledger.applied_ml(patch) == (old @ledger).applied_ml(patch)
       }
     }
@@ -106,6 +113,10 @@ fn Machine.stride_sector(self) -> Sector {
 // Where a sprinkler's water lands. On the very edge of the stride's sector it's still over that
 // one, so that it can finish its pulse there.
 fn Machine.watered_patch(self, ring: Ring) -> Patch {
+  claim result.ring == ring
+  claim result.sector == field.sector_at(@arm.sprinkler_bearing(ring))
+    or result.sector == field.sector_at(@arm.sprinkler_bearing(ring) - 1)
+
   (bearing, sector) = (@arm.sprinkler_bearing(ring), @stride_sector())
   is_over_stride = field.sector_at(bearing - 1) == sector
   Patch { sector: if is_over_stride { sector } else { field.sector_at(bearing) }, ring }
@@ -129,17 +140,16 @@ pub fn Machine.cycle_seconds(self) -> Int {
   longest
 }
 
-// The sprinklers stay shut until the next second has checked them against the new map. What a patch
-// is owed was for its old depth, so a change cancels it.
+// The sprinklers stay shut until the next second has checked them against the new map.
 pub fn Machine.load_map(edit self, take map: Prescription) {
-  @is_open = [false; ring_count]
-  for sector in 0..sector_count {
-    for ring in 0..ring_count {
-      patch = Patch { sector, ring }
-      if map.wanted(patch) != @map.wanted(patch) { @backlog.cancel(patch) }
-    }
+  claim @map == old map and @mode == old @mode
+  claim every patch: Patch {
+    spec is_kept = @map.wanted(patch) == (old @map).wanted(patch)
+    @backlog.owed_seconds(patch) == if is_kept { (old @backlog).owed_seconds(patch) } else { 0 }
   }
 
+  @is_open = [false; ring_count]
+  @backlog.cancel_changed(@map, map)
   @map = map
 }
 
@@ -191,6 +201,7 @@ fn Machine.allowed_mm(self) -> Int {
 // they went.
 fn Machine.travel(edit self) {
   proved require @mode is :running
+  claim @stride_sector() == (old self).stride_sector() and @cycle.seconds == old @cycle.seconds
 
   @is_open = [false; ring_count]
   moved_mm = @arm.drive(@direction, @allowed_mm(), @ground)
@@ -241,19 +252,40 @@ spec fn Machine.ran_clear(self, ring: Ring, before: Arm) -> Bool {
   not @is_open[ring] or @map.excludes_nothing_between(ring, from, to)
 }
 
+spec fn Machine.given_seconds(self, patch: Patch) -> Int {
+  if @is_open[patch.ring] and @watered_patch(patch.ring) == patch { 1 } else { 0 }
+}
+
+// A sprinkler has run, unless its patch is owed nothing or its path since `before` wasn't clear.
+spec fn Machine.ran_if_it_could(self, ring: Ring, before: Arm) -> Bool {
+  (from, to) = (before.sprinkler_bearing(ring), @arm.sprinkler_bearing(ring))
+  @is_open[ring]
+    or @backlog.owed_seconds(@watered_patch(ring)) == 0
+    or not @map.excludes_nothing_between(ring, from, to)
+}
+
 // Waters for the second in which the arm came from `before` to where it is.
 fn Machine.water(edit self, before: Arm) {
   proved require @mode is :running
   claim @ledger.meter_ml == old @ledger.meter_ml + flow_ml(@is_open)
   claim every ring in 0..ring_count { @ran_clear(ring, before) }
+  claim every ring in 0..ring_count { @ran_if_it_could(ring, before) }
+  claim every patch: Patch {
+    @backlog.owed_seconds(patch) == (old @backlog).owed_seconds(patch) - @given_seconds(patch)
+  }
+
+  claim every patch: Patch {
+    @given_seconds(patch) == 1 or @ledger.applied_ml(patch) == (old @ledger).applied_ml(patch)
+  }
 
   for ring in 0..ring_count {
     invariant every done in 0..ring { @ran_clear(done, before) }
     invariant @ledger.meter_ml == old @ledger.meter_ml + flow_ml(@is_open[..ring])
+    invariant every done in 0..ring { @ran_if_it_could(done, before) }
     invariant every patch: Patch {
-      if @map.wanted(patch) is :excluded {
-        @ledger.applied_ml(patch) == (old @ledger).applied_ml(patch)
-      }
+      spec given = if patch.ring < ring { @given_seconds(patch) } else { 0 }
+      @backlog.owed_seconds(patch) == (old @backlog).owed_seconds(patch) - given
+        and (given == 1 or @ledger.applied_ml(patch) == (old @ledger).applied_ml(patch))
     }
 
     patch = @watered_patch(ring)
@@ -274,6 +306,13 @@ fn Machine.is_making_up(self) -> Bool {
 }
 
 fn Machine.advance_cycle(edit self) {
+  // A cycle counts each second once, and lasts for its whole stride and for every patch's pulse.
+  claim @cycle == Cycle { seconds: old @cycle.seconds + 1, moved_mm: old @cycle.moved_mm }
+    or (@cycle == Cycle {} and old @cycle.moved_mm == 250 and every ring in 0..ring_count {
+      spec patch = Patch { sector: (old self).stride_sector(), ring }
+      @map.wanted(patch).mm() <= old @cycle.seconds + 1
+    })
+
   @cycle.seconds += 1
   if @allowed_mm() > 0 or @cycle.seconds < @cycle_seconds() or @is_making_up() { return }
 
@@ -292,10 +331,33 @@ fn Machine.work(edit self) {
   // Water leaves by the open sprinklers and no others.
   claim @ledger.meter_ml == old @ledger.meter_ml + flow_ml(@is_open)
 
+  // A patch is given just the seconds that its own depth calls for, and what it isn't given stays
+  // owed. The sector doesn't change as the stride goes on.
+  claim @stride_sector() == (old self).stride_sector()
+  claim every patch: Patch {
+    spec ordered = if @mode is :running { (old self).ordered_seconds(patch) } else { 0 }
+    @given_seconds(patch) + @backlog.owed_seconds(patch)
+      == (old @backlog).owed_seconds(patch) + ordered
+  }
+
+  claim every patch: Patch {
+    @given_seconds(patch) == 1 or @ledger.applied_ml(patch) == (old @ledger).applied_ml(patch)
+  }
+
+  claim if @mode is :running {
+    every ring in 0..ring_count { @ran_if_it_could(ring, old @arm) }
+  }
+
   before = @arm
   @travel()
   if @mode is not :running { return }
+  prove every patch: Patch { @ordered_seconds(patch) == (old self).ordered_seconds(patch) }
   @order_water()
+  prove every patch: Patch {
+    @backlog.owed_seconds(patch)
+      == (old @backlog).owed_seconds(patch) + (old self).ordered_seconds(patch)
+  }
+
   @water(before)
 }
 
