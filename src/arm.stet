@@ -55,6 +55,25 @@ pub fn Arm.sprinkler_bearing(self, ring: Ring) -> Int {
   (inner_mm * from_outer + outer_mm * from_inner).floor_div(from_pivot)
 }
 
+// These are kept out of `sprinkler_bearing`, where they would slow down its callers' proofs.
+pub proof fn sprinkler_is_on_its_span(arm: Arm, ring: Ring) {
+  // It's within a thousandth of a degree of the line between its towers. In the first span, that
+  // line is from the pivot.
+  claim {
+    spec (inner, bearing) = (ring / 4, arm.sprinkler_bearing(ring))
+    spec inner_mm = if inner == 0 { 0 } else { arm.tower(inner).position_mm }
+    spec eighths = 2 * ring + 1 - 8 * inner
+    spec scaled = 8 * inner_mm + (arm.tower(inner + 1).position_mm - inner_mm) * eighths
+    bearing * (2 * ring + 1) <= scaled < (bearing + 1) * (2 * ring + 1)
+  }
+
+  // It's never ahead of both of its towers, or behind both.
+  claim {
+    spec (inner, outer) = (arm.tower_bearing(max(ring / 4, 1)), arm.tower_bearing(ring / 4 + 1))
+    min(inner, outer) <= arm.sprinkler_bearing(ring) <= max(inner, outer)
+  }
+}
+
 pub fn Arm.patch_under(self, ring: Ring) -> Patch {
   Patch { sector: field.sector_at(@sprinkler_bearing(ring)), ring }
 }

@@ -80,6 +80,10 @@ pub type Machine {
     }
   }
 
+  // Only a start sets it running, and only a repair clears a fault.
+  claim every method except [start] { old @mode is :running or @mode is not :running }
+  claim every method except [repair] { old @mode is not :faulted(_) or @mode == old @mode }
+
   // While a tower is out of line, only a repair moves the arm, and no water passes the meter.
   claim every method except [repair] {
     (old @arm).is_in_line() or (@arm == old @arm and @ledger == old @ledger)
@@ -162,6 +166,15 @@ pub fn Machine.set_mud_hole(edit self, tower: TowerNumber, sector: Sector, grip:
 // Without `degrees`, it circles until it's stopped. The cycle carries on from where it was, since
 // beginning it again would give extra water for every start.
 pub fn Machine.start(edit self, direction: Direction, degrees: Degrees?) fails Refusal {
+  claim fails == (old @mode is :faulted(_))
+  claim if fails { identical(self, old self) }
+  claim if succeeds {
+    @mode is :running and @direction == direction and match degrees {
+      some(turned) => @travel_left_mm is some(left) and left == turned * 7000
+      none => @travel_left_mm is none
+    }
+  }
+
   if @mode is :faulted(_) { fail :needs_repair }
   @mode = :running
   @direction = direction
@@ -170,6 +183,8 @@ pub fn Machine.start(edit self, direction: Direction, degrees: Degrees?) fails R
 
 // This doesn't clear a fault.
 pub fn Machine.stop(edit self) {
+  claim @mode == if old @mode is :running { :stopped } else { old @mode }
+
   if @mode is not :running { return }
   @mode = :stopped
   @arm.stop_motors()
@@ -178,6 +193,10 @@ pub fn Machine.stop(edit self) {
 
 // A crew fills the mud holes that the towers stand in, and straightens the arm.
 pub fn Machine.repair(edit self) fails Refusal {
+  claim succeeds == (old @mode is :faulted(_))
+  claim if fails { identical(self, old self) }
+  claim if succeeds { @mode is :stopped }
+
   if @mode is not :faulted(_) { fail :no_fault }
   for number in 1..=tower_count {
     @ground.set_mud_hole(number, @arm.tower_sector(number), full_grip)
@@ -202,6 +221,9 @@ fn Machine.allowed_mm(self) -> Int {
 fn Machine.travel(edit self) {
   proved require @mode is :running
   claim @stride_sector() == (old self).stride_sector() and @cycle.seconds == old @cycle.seconds
+
+  // There are no false alarms.
+  claim (@mode is :running) == (@arm.is_in_line() and @arm.grip(7, @ground) > 0)
 
   @is_open = [false; ring_count]
   moved_mm = @arm.drive(@direction, @allowed_mm(), @ground)
