@@ -26,9 +26,27 @@ pub fn Callers.visit_tables(edit self, edit visitor: Visitor) {
   @by_age.visit(edit visitor)
 }
 
+// The number of the caller's latest change, unless it has been forgotten.
+pub spec fn Callers.last_number(self, caller: Endpoint) -> u64? { @latest.get(caller)?.number }
+
+pub spec fn Callers.was_heard_since(self, caller: Endpoint, since: MonotonicTime) -> Bool {
+  @latest.get(caller) is some(last) and last.heard >= since
+}
+
+pub spec fn Callers.is_newest(self, caller: Endpoint, number: u64) -> Bool {
+  match @last_number(caller) {
+    some(last) => number > last
+    none => true
+  }
+}
+
 // When it's full, new callers have to wait. Forgetting an old one early would let its commands
 // run twice.
 pub fn Callers.judge(self, caller: Endpoint, received: Request) -> Verdict {
+  claim (result is :fresh | :no_room) == @is_newest(caller, received.number)
+  claim (result is :no_room) == (@last_number(caller) is none and @latest.size() >= @max_callers)
+  claim if result is :repeated(_) { @last_number(caller) == received.number }
+
   last = @latest.get(caller) else {
     return if @latest.size() < @max_callers { :fresh } else { :no_room }
   }
@@ -45,6 +63,11 @@ pub fn Callers.remember(
   reply: Str,
   now: MonotonicTime,
 ) {
+  claim @last_number(caller) == received.number and @was_heard_since(caller, now)
+  claim every other: Endpoint {
+    other == caller or @last_number(other) == (old self).last_number(other)
+  }
+
   digest = sha256.sha256(received.text)
   @latest.put(caller, LatestChange { number: received.number, digest, reply, heard: now })
   @by_age.remove(caller)
@@ -52,6 +75,13 @@ pub fn Callers.remember(
 }
 
 pub fn Callers.forget_silent(edit self, now: MonotonicTime) {
+  // A caller is kept for two minutes after it was last heard.
+  claim every caller: Endpoint {
+    if (old @latest).get(caller) is some(last) and now - last.heard < 2m {
+      identical(@latest.get(caller), some(last))
+    }
+  }
+
   loop {
     oldest = @by_age.first() else return
     if now - @latest.at(oldest).heard < memory_time { return }

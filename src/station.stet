@@ -39,6 +39,24 @@ pub fn Station.catch_up(edit self, now: MonotonicTime) {
 
 pub fn Station.answer(edit self, caller: Endpoint, received: Request, now: MonotonicTime) -> Text {
   @catch_up(now)
+  @respond(caller, received, now)
+}
+
+fn Station.respond(edit self, caller: Endpoint, received: Request, now: MonotonicTime) -> Text {
+  // A poll changes nothing, and nor does a malformed request, such as a map with one bad block.
+  claim received.command() returns :change(_) or identical(self, old self)
+
+  // The machine changes only for a number that's higher than the caller's last, which it becomes.
+  claim identical(@machine, old @machine)
+    or ((old @callers).is_newest(caller, received.number)
+      and @callers.last_number(caller) == received.number
+      and @callers.was_heard_since(caller, now))
+
+  // So a number that has been used stays used, whoever else calls.
+  claim every anyone: Endpoint {
+    if (old @callers).last_number(anyone) is some(used) { not @callers.is_newest(anyone, used) }
+  }
+
   command = received.command() catch reason { return refuse(received, reason.name) }
   match command {
     :poll(poll) => {
