@@ -21,3 +21,16 @@ test "a full table turns away new callers only, until the quietest is forgotten"
   expect callers.judge(caller_at(3), first) == :fresh
   expect callers.judge(caller_at(1), first) == :stale
 }
+
+test "there's room for 100,000 callers" {
+  set_time_limit(120s)
+  (now, first) = (Clock.monotonic(), stop_request(1))
+  var callers = Callers()
+  for count in 0..100_000 {
+    caller = Endpoint { address: :v4(u32(count)), port: 9 }
+    if count == 99_999 { expect callers.judge(caller, first) == :fresh }
+    callers.remember(caller, first, "ok 1\n", now)
+  }
+
+  expect callers.judge(caller_at(1), first) == :no_room
+}

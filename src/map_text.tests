@@ -42,3 +42,40 @@ test "a block changes its own patch and no other" (patch: Patch, wanted: Wanted,
     expect wanted_at(text, other.sector, other.ring) == :depth(7)
   }
 }
+
+// A rectangle between two corners, with one value or a value for each ring.
+data Block { corner: Patch, opposite: Patch, even_rings: Wanted, odd_rings: Wanted }
+
+fn Block.sectors(self) -> (Int, Int) {
+  (min(@corner.sector, @opposite.sector), max(@corner.sector, @opposite.sector))
+}
+
+fn Block.rings(self) -> (Int, Int) {
+  (min(@corner.ring, @opposite.ring), max(@corner.ring, @opposite.ring))
+}
+
+fn Block.wanted(self, ring: Int) -> Wanted {
+  if ring % 2 == 0 { @even_rings } else { @odd_rings }
+}
+
+fn Block.written(self) -> Text {
+  ((first_sector, last_sector), (first_ring, last_ring)) = (@sectors(), @rings())
+  count = if @even_rings == @odd_rings { 1 } else { last_ring - first_ring + 1 }
+  values = List.filled_by(count, at => format_wanted(@wanted(first_ring + at)))
+  "{first_sector}-{last_sector}/{first_ring}-{last_ring}={values.join(",")}"
+}
+
+fn Block.covers(self, sector: Int, ring: Int) -> Bool {
+  @sectors().0 <= sector <= @sectors().1 and @rings().0 <= ring <= @rings().1
+}
+
+test "every patch gets what the last block that covers it says" (blocks: List<Block>) {
+  text = blocks.map(block => block.written()).join(" ")
+  map = parse(text.words().list()) else panic("the map is malformed")
+  for sector in 0..72 {
+    for ring in 0..28 {
+      last = blocks.last_where(block => block.covers(sector, ring))
+      expect map.wanted(Patch { sector, ring }) == (last?.wanted(ring) else :depth(0))
+    }
+  }
+}

@@ -47,3 +47,53 @@ test "time that a suspended server missed is made up a day at a time" {
     expect station.machine.seconds == seconds
   }
 }
+
+type Port = u16 where 1 <= it <= 3
+type Number = u64 where it <= 3
+type Pause = Int where 0 <= it <= 130
+
+// Each kind of skip leaves its own mark on the machine's clock.
+table Order | text: Str  | seconds: Int | reply: Str {
+  short     | "skip 1"   | 1            | "ok N\n"
+  long      | "skip 100" | 100          | "ok N\n"
+  refused   | "repair"   | 0            | "error N no_fault\n"
+  malformed | "skip 1 1" | 0            | "error N bad_arguments\n"
+}
+
+type Event = arrive(Port, Number, Order) | pause(Pause)
+
+data Accepted { port: Port, number: Number, order: Order, second: Int }
+
+test "repeated and late changes from several callers agree with a plain list" (
+  events: List<Event>,
+) {
+  started = Clock.monotonic()
+  var station = Station { ..Station(0, started), callers: Callers(2) }
+  var accepted = List<Accepted>(), second = 0, skipped = 0
+  for event in events {
+    match event {
+      :pause(seconds) => second += seconds
+      :arrive(port, number, order) => {
+        accepted.retain(each => second - each.second < 120)
+        last = accepted.last_where(each => each.port == port)
+        is_full = Set.of(accepted.map(each => each.port)).size == 2
+        refusal: Str? = match last {
+          some(was) if number > was.number or (number, order) == (was.number, was.order) => none
+          some(_) => "error N stale\n"
+          none => if is_full { "error N too_many_callers\n" } else { none }
+        }
+
+        expected = if order == :malformed { order.reply } else { refusal else order.reply }
+        if order != :malformed and refusal is none {
+          if last?.number != number { skipped += order.seconds }
+          accepted.push(Accepted { port, number, order, second })
+        }
+
+        received = request.read("{number} {order.text}") else panic("that's a request")
+        reply = station.answer(Endpoint { ..remote, port }, received, started + 1s * second)
+        expect reply == expected.replace("N", "{number}")
+        expect station.machine.seconds == skipped
+      }
+    }
+  }
+}
