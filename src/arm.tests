@@ -14,6 +14,21 @@ test "an inner tower waits until it has fallen behind, and then catches up" {
   expect arm.tower(6) == Tower { position_mm: 85, is_driving: false }
 }
 
+test "an inner tower starts at 50 mm behind, and stops only once it's on its line" {
+  var arm = Arm()
+  for _ in 0..58 { _ = arm.drive(:forward, 1, Ground()) }
+  expect arm.offset_mm(6) == -49 and not arm.tower(6).is_driving
+
+  _ = arm.drive(:forward, 1, Ground())
+  expect arm.tower(6) == Tower { position_mm: 50, is_driving: true }
+
+  _ = arm.drive(:forward, 1, Ground())
+  expect arm.tower(6) == Tower { position_mm: 51, is_driving: true } and arm.tower(7).is_driving
+
+  _ = arm.drive(:forward, 0, Ground())
+  expect not arm.tower(6).is_driving and not arm.tower(7).is_driving
+}
+
 test "on firm ground the towers keep in line, however the end tower moves" (
   moves: List<(Direction, u8)>,
 ) {

@@ -203,6 +203,9 @@ test "a new map cancels what a patch has missed only if it changes that patch" {
 
 test "a sprinkler is shut in the seconds when it enters and leaves an excluded patch" {
   var machine = machine_with("0-71/0-27=5 0/0-27=x 2/0-27=x 69/0-27=x 71/0-27=x")
+
+  // From north, every sprinkler lands right on each edge. From a little way off, they step over it.
+  for _ in 0..each(0, 20) { _ = machine.arm.drive(:forward, 1, machine.ground) }
   machine.start(each(Direction.all), 20)
   while machine.mode == :running {
     before = machine.arm
@@ -349,6 +352,28 @@ test "an end tower that slips takes longer, but gives no more water" {
   muddy.run_until_parked(:forward, 5)
   expect firm.seconds == 700 and muddy.seconds == 1400
   expect muddy.ledger.meter_ml == firm.ledger.meter_ml
+}
+
+test "an end tower with the least grip creeps through its strides, and gives no more water" {
+  var machine = machine_with("0/0-27=5")
+  machine.set_mud_hole(tower_count, 0, 1)
+  machine.run_until_parked(:forward, 1)
+  expect machine.mode == :stopped and machine.seconds == 7000
+  expect machine.arm.tower(tower_count).position_mm == 7000
+  expect machine.ledger.applied_ml(Patch { sector: 0, ring: 27 }) == ml_per_mm(27)
+}
+
+test "a stride counts for the sector that it enters, by as little as a millimeter" {
+  (direction, position_mm, sector) = each(
+    (Direction.forward, 34_750, 0),
+    (:forward, 34_751, 1),
+    (:backward, 250, 0),
+    (:backward, 249, 71),
+  )
+  var machine = Machine()
+  for _ in 0..position_mm { _ = machine.arm.drive(:forward, 1, machine.ground) }
+  machine.start(direction, none)
+  expect machine.stride_sector() == sector
 }
 
 test "a bogged tower falls out of line, which stops both the motion and the water" {
