@@ -65,7 +65,7 @@ pub fn Callers.remember(
 ) {
   claim @last_number(caller) == received.number and @was_heard_since(caller, now)
   claim every other: Endpoint {
-    other == caller or @last_number(other) == (old self).last_number(other)
+    other == caller or identical(@latest.get(other), (old @latest).get(other))
   }
 
   digest = sha256.sha256(received.text)
