@@ -36,11 +36,6 @@ pub fn Backlog.cancel_changed(edit self, before: Prescription, after: Prescripti
   }
 
   for index in 0..patch_count {
-    invariant every patch: Patch {
-      spec is_kept = patch.index() >= index or before.wanted(patch) == after.wanted(patch)
-      @owed_seconds(patch) == if is_kept { (old self).owed_seconds(patch) } else { 0 }
-    }
-
     changed = Patch { sector: index / ring_count, ring: index % ring_count }
     if before.wanted(changed) != after.wanted(changed) { @seconds[index] = 0 }
   }

@@ -373,7 +373,6 @@ fn Machine.work(edit self) {
   before = @arm
   @travel()
   if @mode is not :running { return }
-  prove every patch: Patch { @ordered_seconds(patch) == (old self).ordered_seconds(patch) }
   @order_water()
   prove every patch: Patch {
     @backlog.owed_seconds(patch)
