@@ -116,14 +116,16 @@ fn Machine.stride_sector(self) -> Sector {
 
 // Where a sprinkler's water lands. On the very edge of the stride's sector it's still over that
 // one, so that it can finish its pulse there.
-fn Machine.watered_patch(self, ring: Ring) -> Patch {
+fn landing_patch(ring: Ring, bearing: Int, stride_sector: Sector) -> Patch {
   claim result.ring == ring
-  claim result.sector == field.sector_at(@arm.sprinkler_bearing(ring))
-    or result.sector == field.sector_at(@arm.sprinkler_bearing(ring) - 1)
+  claim result.sector == field.sector_at(bearing) or result.sector == field.sector_at(bearing - 1)
 
-  (bearing, sector) = (@arm.sprinkler_bearing(ring), @stride_sector())
-  is_over_stride = field.sector_at(bearing - 1) == sector
-  Patch { sector: if is_over_stride { sector } else { field.sector_at(bearing) }, ring }
+  is_over_stride = field.sector_at(bearing - 1) == stride_sector
+  Patch { sector: if is_over_stride { stride_sector } else { field.sector_at(bearing) }, ring }
+}
+
+fn Machine.watered_patch(self, ring: Ring) -> Patch {
+  landing_patch(ring, @arm.sprinkler_bearing(ring), @stride_sector())
 }
 
 // For how much of each cycle a sprinkler runs, where it is now.
@@ -300,6 +302,7 @@ fn Machine.water(edit self, before: Arm) {
     @given_seconds(patch) == 1 or @ledger.applied_ml(patch) == (old @ledger).applied_ml(patch)
   }
 
+  sector = @stride_sector()
   for ring in 0..ring_count {
     invariant every done in 0..ring { @ran_clear(done, before) }
     invariant @ledger.meter_ml == old @ledger.meter_ml + flow_ml(@is_open[..ring])
@@ -310,9 +313,9 @@ fn Machine.water(edit self, before: Arm) {
         and (given == 1 or @ledger.applied_ml(patch) == (old @ledger).applied_ml(patch))
     }
 
-    patch = @watered_patch(ring)
-    is_due = @backlog.owed_seconds(patch) > 0
     (from, to) = (before.sprinkler_bearing(ring), @arm.sprinkler_bearing(ring))
+    patch = landing_patch(ring, to, sector)
+    is_due = @backlog.owed_seconds(patch) > 0
     @is_open[ring] = is_due and @map.is_clear_between(ring, from, to)
     if @is_open[ring] { @sprinkle(patch) }
   }
@@ -320,8 +323,9 @@ fn Machine.water(edit self, before: Arm) {
 
 // A sprinkler that's shut doesn't count, since it may have to move before it can run.
 fn Machine.is_making_up(self) -> Bool {
+  sector = @stride_sector()
   for ring in 0..ring_count {
-    if @is_open[ring] and @backlog.owed_seconds(@watered_patch(ring)) > 0 { return true }
+    if @is_open[ring] and @backlog.owed_seconds(Patch { sector, ring }) > 0 { return true }
   }
 
   false
