@@ -8,6 +8,11 @@
   leaves the pipe on each pass, as on a real machine. Wind and runoff then show as a shortfall.
 - **How wide is a sprinkler's spray?** It's taken as a point, which waters only the patch below it.
   What the wind carries off lands on no patch.
+- **Is water still owed after a run is cut short?** It's taken that it is. A run that's stopped or
+  replaced just past a sector's edge can leave the inner patches owed a few strides' water, each
+  0.7% of their depth. The next run gives it, on top of its own.
+- **Which of two callers' commands is the newer?** Datagrams carry no time, so rule 6 is kept for
+  each socket by itself, and for two minutes. Between sockets, the last to arrive wins.
 
 ## Rules that must always hold
 1. A tower too far out of line stops both the motion and the water.
@@ -22,9 +27,9 @@
   millimeter that its patch wants. So a slipping end tower takes longer, but gives no more water.
 - A stride's water is for the sector that the end tower takes it in. A sprinkler that trails is
   shut until it reaches that sector, and the arm then waits while it makes up what it missed.
-- A sprinkler on the very edge of a sector can still water it, unless the patch across the edge is
-  excluded. What a patch misses is given the next time its sprinkler is there, unless a new map
-  changes that patch.
+- A sprinkler on the very edge of the stride's sector waters that sector, unless `sprinklers` shows
+  it over an excluded patch. What a patch misses is given the next time its sprinkler is there,
+  unless a new map changes that patch.
 - `speed_percent` and `share_percent` are the plan for where the arm is, on firm ground, and are 0
   unless it's running. A sprinkler that's waiting to reach its patch has a share of 0, and making up
   shows only in `valve`. `motor` and `valve` tell of the last second.
