@@ -129,6 +129,19 @@ test "a turn is within 1% wherever an earlier run parked" {
   machine.expect_a_turn_within_one_percent(each(Direction.all))
 }
 
+test "a turn is within 1% when it parks just past an edge, with the inner towers short of it" {
+  var machine = Machine()
+  for (way, seconds) in [(Direction.forward, 5), (:backward, 1)] {
+    machine.start(way, none)
+    machine.run_for(seconds)
+  }
+
+  machine.load_map(machine_with("0-71/27=10").map)
+  machine.run_until_parked(:backward, 5)
+  machine.load_map(machine_with("0-71/0-27=10").map)
+  machine.expect_a_turn_within_one_percent(:forward)
+}
+
 // Short moves leave the arm near a sector's edge, bent either way and partway through a stride.
 type Brief = Int where 0 <= it <= 40
 type Moves = List<(Direction, Brief)> where it.size <= 4
