@@ -130,12 +130,7 @@ test "a turn is within 1% wherever an earlier run parked" {
 }
 
 test "a turn is within 1% when it parks just past an edge, with the inner towers short of it" {
-  var machine = Machine()
-  for (way, seconds) in [(Direction.forward, 5), (:backward, 1)] {
-    machine.start(way, none)
-    machine.run_for(seconds)
-  }
-
+  var machine = dry_machine_after([(:forward, 5), (:backward, 1)])
   machine.load_map(machine_with("0-71/27=10").map)
   machine.run_until_parked(:backward, 5)
   machine.load_map(machine_with("0-71/0-27=10").map)
@@ -147,6 +142,16 @@ type Brief = Int where 0 <= it <= 40
 type Moves = List<(Direction, Brief)> where it.size <= 4
 type Shallow = Int where 1 <= it <= 8
 
+fn dry_machine_after(moves: Moves) -> Machine {
+  var machine = Machine()
+  for (way, seconds) in moves {
+    machine.start(way, none)
+    machine.run_for(seconds)
+  }
+
+  machine
+}
+
 test "a turn is within 1% however the arm was moved before" (
   moves: Moves,
   seed: u64,
@@ -154,14 +159,26 @@ test "a turn is within 1% however the arm was moved before" (
   direction: Direction,
 ) {
   set_time_limit(120s)
-  var machine = Machine()
-  for (way, seconds) in moves {
-    machine.start(way, none)
-    machine.run_for(seconds)
-  }
-
+  var machine = dry_machine_after(moves)
   machine.load_map(patchwork(seed, deepest))
   machine.expect_a_turn_within_one_percent(direction)
+}
+
+test "a run parks only once every ring of its last sector has had the same depth" {
+  // These park at each point of a stride, on either side of an edge.
+  var machine = dry_machine_after([(:forward, each(0..8)), (:backward, each(0..8))])
+  direction = each(Direction.all)
+  first = machine.arm.tower_sector(tower_count)
+  last = (first + direction.sign).floor_mod(sector_count)
+  machine.load_map(machine_with("0-71/0-27={each(3, 7)} {first}/0-27={each("x", "7")}").map)
+  machine.run_until_parked(direction, 5)
+  expect machine.mode == :stopped and machine.arm.tower_sector(tower_count) == last
+
+  outermost_ml = machine.ledger.applied_ml(Patch { sector: last, ring: 27 })
+  for ring in 0..ring_count {
+    given_ml = machine.ledger.applied_ml(Patch { sector: last, ring })
+    expect given_ml * ml_per_mm(27) == outermost_ml * ml_per_mm(ring)
+  }
 }
 
 test "every sprinkler gives every depth, up to the deepest" {
