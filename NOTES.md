@@ -27,6 +27,8 @@
   millimeter that its patch wants. So a slipping end tower takes longer, but gives no more water.
 - A stride's water is for the sector that the end tower takes it in. A sprinkler that trails is
   shut until it reaches that sector, and the arm then waits while it makes up what it missed.
+- A run that has gone its degrees doesn't park while a patch of its last stride is owed water. The
+  inner towers close up first, and the sprinklers finish. It doesn't wait for a tower with no grip.
 - A sprinkler on the very edge of the stride's sector waters that sector, unless `sprinklers` shows
   it over an excluded patch. What a patch misses is given the next time its sprinkler is there,
   unless a new map changes that patch.

@@ -94,6 +94,19 @@ pub fn Arm.offset_mm(self, number: TowerNumber) -> Int {
   if number == tower_count { 0 } else { @tower(number).position_mm - @aligned_position_mm(number) }
 }
 
+fn Arm.lag_mm(self, number: TowerNumber, direction: Direction) -> Int {
+  -@offset_mm(number) * direction.sign
+}
+
+// Whether a tower is behind its line, and has the grip to get nearer.
+pub fn Arm.can_close_up(self, direction: Direction, terrain: Ground) -> Bool {
+  for number in 1..tower_count {
+    if @lag_mm(number, direction) > 0 and @grip(number, terrain) > 0 { return true }
+  }
+
+  false
+}
+
 pub spec fn Arm.is_in_line(self) -> Bool {
   every number in 1..tower_count { -500 <= @offset_mm(number) <= 500 }
 }
@@ -126,7 +139,7 @@ pub fn Arm.drive(edit self, direction: Direction, allowed_mm: Int, terrain: Grou
   @towers[tower_count - 1].position_mm += end_step_mm * direction.sign
 
   for number in reverse 1..tower_count {
-    lag_mm = -@offset_mm(number) * direction.sign
+    lag_mm = @lag_mm(number, direction)
     step_mm = min(lag_mm, @mm_per_second(number, terrain))
     edit tower = @towers[number - 1]
     tower.is_driving = lag_mm >= start_lag_mm or (tower.is_driving and lag_mm > 0)
@@ -134,6 +147,11 @@ pub fn Arm.drive(edit self, direction: Direction, allowed_mm: Int, terrain: Grou
   }
 
   end_step_mm
+}
+
+// In the next second, each inner tower then makes for its line, however little it's behind.
+pub fn Arm.start_inner_motors(edit self) {
+  for number in 1..tower_count { @towers[number - 1].is_driving = true }
 }
 
 pub fn Arm.stop_motors(edit self) {

@@ -218,6 +218,19 @@ fn Machine.allowed_mm(self) -> Int {
   min(stride_mm - @cycle.moved_mm, @travel_left_mm else stride_mm)
 }
 
+// At the end of a run there's no next stride to draw the inner towers on. So if a patch is still
+// owed water they close up, and the run lasts until its sprinkler has paid or can get no nearer.
+fn Machine.is_finishing(self) -> Bool {
+  if @travel_left_mm != 0 { return false }
+  (sector, can_move) = (@stride_sector(), @arm.can_close_up(@direction, @ground))
+  for ring in 0..ring_count {
+    is_owed = @backlog.owed_seconds(Patch { sector, ring }) > 0
+    if is_owed and (can_move or @pulse_seconds(ring) > 0) { return true }
+  }
+
+  false
+}
+
 // Moves the arm for a second. That leaves the sprinklers shut, until they've been checked for where
 // they went.
 fn Machine.travel(edit self) {
@@ -228,6 +241,7 @@ fn Machine.travel(edit self) {
   claim (@mode is :running) == (@arm.is_in_line() and @arm.grip(7, @ground) > 0)
 
   @is_open = [false; ring_count]
+  if @is_finishing() { @arm.start_inner_motors() }
   moved_mm = @arm.drive(@direction, @allowed_mm(), @ground)
   @cycle.moved_mm += moved_mm
   @travel_left_mm = @travel_left_mm.map(left => left - moved_mm)
@@ -340,7 +354,8 @@ fn Machine.advance_cycle(edit self) {
     })
 
   @cycle.seconds += 1
-  if @allowed_mm() > 0 or @cycle.seconds < @cycle_seconds() or @is_making_up() { return }
+  if @allowed_mm() > 0 or @cycle.seconds < @cycle_seconds() { return }
+  if @is_making_up() or @is_finishing() { return }
 
   // A run can end partway through a stride, whose water mustn't be given again by the next run.
   if @cycle.moved_mm == stride_mm { @cycle = Cycle {} }

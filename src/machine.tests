@@ -181,6 +181,18 @@ test "a run parks only once every ring of its last sector has had the same depth
   }
 }
 
+test "a run parks without a tower that's bogged short of the last sector, but waits for a slow one" {
+  // The run ends 100 mm into sector 1, and that stride calls for 7 s of each sprinkler.
+  (grip, seconds) = each((0, 0), (1, 7))
+  var machine = dry_machine_after([(:forward, 2)])
+  machine.load_map(machine_with("1/0=7").map)
+  machine.start(:forward, 5)
+  machine.run_for(690)
+  machine.set_mud_hole(1, 0, grip)
+  machine.run_for(100)
+  expect machine.mode == :stopped and machine.ledger.meter_ml == seconds * 64
+}
+
 test "every sprinkler gives every depth, up to the deepest" {
   // One degree is a fifth of a sector, so even 100 mm doesn't soak the ground.
   depth = each(0..101)
