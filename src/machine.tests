@@ -287,6 +287,12 @@ test "a stop just past a sector's edge loses none of what the trailing sprinkler
   }
 }
 
+test "a patch gets all of its depth on the way into an excluded neighbor" {
+  var machine = machine_with("0/27=100 1/27=x")
+  machine.run_until_parked(:forward, 6)
+  expect machine.ledger.meter_ml == 100 * ml_per_mm(27)
+}
+
 test "a pulse that an excluded neighbor cuts short is made up on the way back" {
   patch = Patch { sector: 0, ring: 27 }
   var machine = machine_with("0/27=10 1/27=x")
