@@ -193,6 +193,27 @@ test "a run parks without a tower that's bogged short of the last sector, but wa
   expect machine.mode == :stopped and machine.ledger.meter_ml == seconds * 64
 }
 
+// The ground holds this much without runoff.
+type Absorbed = Int where 1 <= it <= 30
+
+test "a pass from edge to edge gives each patch exactly its depth, whatever its neighbors want" (
+  seed: u64,
+  deepest: Absorbed,
+  direction: Direction,
+) {
+  var machine = Machine()
+  machine.load_map(patchwork(seed, deepest))
+  machine.run_until_parked(direction, 15)
+  for sector in 0..sector_count {
+    is_passed = if direction == :forward { sector < 3 } else { sector >= 69 }
+    for ring in 0..ring_count {
+      patch = Patch { sector, ring }
+      depth = if is_passed { machine.map.wanted(patch).mm() } else { 0 }
+      expect machine.ledger.applied_ml(patch) == depth * ml_per_mm(ring)
+    }
+  }
+}
+
 test "every sprinkler gives every depth, up to the deepest" {
   // One degree is a fifth of a sector, so even 100 mm doesn't soak the ground.
   depth = each(0..101)
