@@ -30,8 +30,10 @@
 - A run that has gone its degrees doesn't park while a patch of its last stride is owed water. The
   inner towers close up first, and the sprinklers finish. It doesn't wait for a tower with no grip.
 - A sprinkler on the very edge of the stride's sector waters that sector, unless `sprinklers` shows
-  it over an excluded patch. What a patch misses is given the next time its sprinkler is there,
-  unless a new map changes that patch.
+  it over an excluded patch. So a forward stride stops a millimeter short of an excluded neighbor
+  until the pulse has ended, which can add a second.
+- What a patch misses is given the next time its sprinkler is there, unless a new map changes that
+  patch.
 - `speed_percent` and `share_percent` are the plan for where the arm is, on firm ground, and are 0
   unless it's running. A sprinkler that's waiting to reach its patch has a share of 0, and making up
   shows only in `valve`. `motor` and `valve` tell of the last second.

@@ -20,7 +20,8 @@ import ./prescription { DepthMm, Prescription }
 
 const stride_mm = 250
 pub const stride_seconds = stride_mm / motor_mm_per_second
-const strides_per_sector = millidegrees_per_sector * tower_count / stride_mm
+const sector_mm = millidegrees_per_sector * tower_count
+const strides_per_sector = sector_mm / stride_mm
 
 // How far a run goes before it parks: up to a hundred turns.
 pub type Degrees = Int where 1 <= it <= 36_000
@@ -218,6 +219,23 @@ fn Machine.allowed_mm(self) -> Int {
   min(stride_mm - @cycle.moved_mm, @travel_left_mm else stride_mm)
 }
 
+// An edge is part of the sector that's clockwise of it, so a sprinkler that gets there is shut if
+// its next patch is excluded. The stride's last millimeter waits until such a pulse has ended.
+fn Machine.must_stop_short(self) -> Bool {
+  left_mm = stride_mm - @cycle.moved_mm
+  ends_on_edge = (@arm.tower(tower_count).position_mm + left_mm) % sector_mm == 0
+  if @direction != :forward or left_mm == 0 or not ends_on_edge { return false }
+
+  sector = @stride_sector()
+  next = (sector + 1) % field.sector_count
+  for ring in 0..ring_count {
+    is_pulsing = @cycle.seconds < @map.wanted(Patch { sector, ring }).mm()
+    if is_pulsing and @map.wanted(Patch { sector: next, ring }) is :excluded { return true }
+  }
+
+  false
+}
+
 // At the end of a run there's no next stride to draw the inner towers on. So if a patch is still
 // owed water they close up, and the run lasts until its sprinkler has paid or can get no nearer.
 fn Machine.is_finishing(self) -> Bool {
@@ -242,7 +260,8 @@ fn Machine.travel(edit self) {
 
   @is_open = [false; ring_count]
   if @is_finishing() { @arm.start_inner_motors() }
-  moved_mm = @arm.drive(@direction, @allowed_mm(), @ground)
+  limit_mm = if @must_stop_short() { stride_mm - @cycle.moved_mm - 1 } else { stride_mm }
+  moved_mm = @arm.drive(@direction, min(@allowed_mm(), limit_mm), @ground)
   @cycle.moved_mm += moved_mm
   @travel_left_mm = @travel_left_mm.map(left => left - moved_mm)
   if find_fault(@arm, @ground) is some(fault) {

@@ -314,10 +314,13 @@ test "a patch gets all of its depth on the way into an excluded neighbor" {
   expect machine.ledger.meter_ml == 100 * ml_per_mm(27)
 }
 
-test "a pulse that an excluded neighbor cuts short is made up on the way back" {
+test "a pulse that a new exclusion cuts short is made up on the way back" {
   patch = Patch { sector: 0, ring: 27 }
-  var machine = machine_with("0/27=10 1/27=x")
-  machine.run_until_parked(:forward, 5)
+  var machine = machine_with("0/27=10")
+  machine.start(:forward, 5)
+  machine.run_for(1395)
+  machine.load_map(machine_with("0/27=10 1/27=x").map)
+  while machine.mode == :running { machine.tick() }
   expect machine.ledger.applied_ml(patch) == (1400 - 5) * 3520
   expect not machine.is_open[27] and machine.seconds == 1400
 
