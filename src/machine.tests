@@ -328,6 +328,18 @@ test "a pulse that a new exclusion cuts short is made up on the way back" {
   expect machine.ledger.applied_ml(patch) == 2 * 1400 * 3520
 }
 
+test "turning back at an edge, before the pulse has ended, waters nothing beyond the edge" {
+  var machine = machine_with("0/0-27=10 1/0-27=100")
+  machine.start(:forward, none)
+  machine.run_for(1398)
+  expect machine.arm.tower_bearing(tower_count) == 5000
+
+  machine.run_until_parked(:backward, 5)
+  expect machine.ledger.applied_ml(Patch { sector: 1, ring: 27 }) == 0
+  expect machine.ledger.applied_ml(Patch { sector: 0, ring: 27 }) == 20 * ml_per_mm(27)
+  expect machine.seconds == 2800
+}
+
 test "runs that park partway through a stride give no extra water" {
   // Each pair of runs goes 7,050 mm, so five of them come to 141 strides.
   var machine = machine_with("0-1/27=10")
