@@ -69,6 +69,11 @@ pub type Machine {
     @backlog == old @backlog
   }
 
+  // Once a stride has been taken, its water stays with the sector that it was taken in.
+  claim every method except [run_for, tick, advance_cycle] {
+    if old @cycle.moved_mm == 250 { @stride_sector() == (old self).stride_sector() }
+  }
+
   // Only the passing of time uses water.
   claim every method except [run_for, tick, work, water, sprinkle] { @ledger == old @ledger }
 
