@@ -34,8 +34,8 @@ pub type Fault = out_of_line(TowerNumber) | end_tower_stuck
 pub type Mode = stopped | running | faulted(Fault)
 pub type Refusal = needs_repair | no_fault
 
-// How much of the current cycle is done.
-data Cycle { seconds: Size = 0, moved_mm: Int = 0 }
+// How much of the current cycle is done, and which way the end tower last moved in it.
+data Cycle { seconds: Size = 0, moved_mm: Int = 0, heading: Direction = :forward }
 
 pub type Machine {
   pub readonly seconds: Int = 0,
@@ -112,7 +112,8 @@ fn drift_ml(pumped_ml: Int, wind_kmh: WindKmh) -> Int { pumped_ml * wind_kmh / 2
 fn Machine.stride_sector(self) -> Sector {
   position_mm = @arm.tower(tower_count).position_mm
   left_mm = stride_mm - @cycle.moved_mm
-  last_mm = match @direction {
+  heading = if left_mm == 0 { @cycle.heading } else { @direction }
+  last_mm = match heading {
     :forward => position_mm + left_mm - 1
     :backward => position_mm - left_mm
   }
@@ -268,6 +269,7 @@ fn Machine.travel(edit self) {
   limit_mm = if @must_stop_short() { stride_mm - @cycle.moved_mm - 1 } else { stride_mm }
   moved_mm = @arm.drive(@direction, min(@allowed_mm(), limit_mm), @ground)
   @cycle.moved_mm += moved_mm
+  if moved_mm > 0 { @cycle.heading = @direction }
   @travel_left_mm = @travel_left_mm.map(left => left - moved_mm)
   if find_fault(@arm, @ground) is some(fault) {
     @mode = :faulted(fault)
@@ -371,7 +373,7 @@ fn Machine.is_making_up(self) -> Bool {
 
 fn Machine.advance_cycle(edit self) {
   // A cycle counts each second once, and lasts for its whole stride and for every patch's pulse.
-  claim @cycle == Cycle { seconds: old @cycle.seconds + 1, moved_mm: old @cycle.moved_mm }
+  claim @cycle == Cycle { ..old @cycle, seconds: old @cycle.seconds + 1 }
     or (@cycle == Cycle {} and old @cycle.moved_mm == 250 and every ring in 0..ring_count {
       spec patch = Patch { sector: (old self).stride_sector(), ring }
       @map.wanted(patch).mm() <= old @cycle.seconds + 1
