@@ -389,6 +389,13 @@ test "the wind takes its share before the water lands" {
   expect machine.ledger.runoff_ml == 0
 }
 
+test "a light wind takes its share of the smallest sprinkler's water too" {
+  var machine = machine_with("0/0=20")
+  machine.set_wind(3)
+  machine.run_until_parked(:forward, 5)
+  expect machine.ledger.meter_ml == 179_200 and machine.ledger.wind_ml == 2688
+}
+
 test "soaked ground sheds water until it has dried" {
   patch = Patch { sector: 0, ring: 0 }
   var machine = machine_with("0/0=100")
