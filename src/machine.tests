@@ -396,6 +396,24 @@ test "a light wind takes its share of the smallest sprinkler's water too" {
   expect machine.ledger.meter_ml == 179_200 and machine.ledger.wind_ml == 2688
 }
 
+type Gusts = List<(WindKmh, Brief)> where it.size <= 20
+
+test "every patch is short by half a percent for each km/h, to the milliliter" (gusts: Gusts) {
+  var machine = machine_with("0/0-27=10")
+  machine.start(:forward, none)
+  var kept_half_percents = 0
+  for (kmh, seconds) in gusts {
+    machine.set_wind(kmh)
+    machine.run_for(seconds)
+    kept_half_percents += (200 - kmh) * seconds
+  }
+
+  for ring in 0..ring_count {
+    applied_ml = machine.ledger.applied_ml(Patch { sector: 0, ring })
+    expect (applied_ml * 200 - kept_half_percents * 64 * (2 * ring + 1)).abs() < 200
+  }
+}
+
 test "soaked ground sheds water until it has dried" {
   patch = Patch { sector: 0, ring: 0 }
   var machine = machine_with("0/0=100")
