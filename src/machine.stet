@@ -17,6 +17,7 @@ import ./field {
 import ./ground { Grip, Ground, full_grip }
 import ./ledger { Ledger }
 import ./prescription { DepthMm, Prescription }
+import ./wind { Wind, WindKmh }
 
 const stride_mm = 250
 pub const stride_seconds = stride_mm / motor_mm_per_second
@@ -25,8 +26,6 @@ const strides_per_sector = sector_mm / stride_mm
 
 // How far a run goes before it parks: up to a hundred turns.
 pub type Degrees = Int where 1 <= it <= 36_000
-
-pub type WindKmh = Int where 0 <= it <= 100
 
 // A stuck end tower leaves the arm straight, so it needs a fault of its own.
 pub type Fault = out_of_line(TowerNumber) | end_tower_stuck
@@ -45,7 +44,7 @@ pub type Machine {
   pub readonly map: Prescription = Prescription(),
   pub readonly ledger: Ledger = Ledger(),
   pub readonly ground: Ground = Ground(),
-  pub readonly wind_kmh: WindKmh = 0,
+  pub readonly wind: Wind = Wind(),
   pub readonly is_open: [Bool; ring_count] = [false; ring_count],  // each ring's sprinkler
   travel_left_mm: Int? = none,  // along the end tower's track, if the run has an end
   cycle: Cycle = Cycle {},
@@ -103,9 +102,6 @@ fn nozzle_ml_per_second(ring: Ring) -> Int { ml_per_mm(ring) / strides_per_secto
 spec fn flow_ml(is_open: [Bool]) -> Int {
   range_list(0, is_open.size).sum(ring => if is_open[ring] { 64 * (2 * ring + 1) } else { 0 })
 }
-
-// The wind carries off half a percent for each km/h.
-fn drift_ml(pumped_ml: Int, wind_kmh: WindKmh) -> Int { pumped_ml * wind_kmh / 200 }
 
 // The sector that this cycle waters. Each gets the same number of strides, since one that crosses
 // an edge counts for the sector that it enters, and one that only reaches an edge doesn't.
@@ -166,7 +162,7 @@ pub fn Machine.load_map(edit self, take map: Prescription) {
   @map = map
 }
 
-pub fn Machine.set_wind(edit self, kmh: WindKmh) { @wind_kmh = kmh }
+pub fn Machine.set_wind(edit self, kmh: WindKmh) { @wind.kmh = kmh }
 
 pub fn Machine.set_mud_hole(edit self, tower: TowerNumber, sector: Sector, grip: Grip) {
   @ground.set_mud_hole(tower, sector, grip)
@@ -304,7 +300,7 @@ fn Machine.sprinkle(edit self, patch: Patch) {
   proved require @mode is :running and @backlog.owed_seconds(patch) > 0
 
   pumped_ml = nozzle_ml_per_second(patch.ring)
-  wind_ml = drift_ml(pumped_ml, @wind_kmh)
+  wind_ml = @wind.carry_off(patch.ring, pumped_ml)
   runoff_ml = @ground.soak(patch, pumped_ml - wind_ml)
   @ledger.record(patch, pumped_ml, wind_ml, runoff_ml)
   @backlog.pay_second(patch)

@@ -71,8 +71,8 @@ test "the session in README.md gets the reply that's shown there" {
       mud 5
       wind_kmh 12
       meter_l 408346.624
-      map_l 383953.896
-      wind_l 24392.728
+      map_l 383845.840
+      wind_l 24500.784
       runoff_l 0.000
 
       """

@@ -57,7 +57,7 @@ fn status_lines(machine: Machine) -> List<Text> {
     "bearing {degrees(machine.arm.tower_bearing(tower_count))}",
     "speed_percent {percent_of_cycle(machine, stride_seconds)}",
     "mud {slipping_towers(machine)}",
-    "wind_kmh {machine.wind_kmh}",
+    "wind_kmh {machine.wind.kmh}",
     "meter_l {liters(machine.ledger.meter_ml)}",
     "map_l {liters(machine.ledger.map_ml())}",
     "wind_l {liters(machine.ledger.wind_ml)}",

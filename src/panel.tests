@@ -1,8 +1,9 @@
 import ./field { Direction }
 import ./ground { Grip }
-import ./machine { Degrees, WindKmh }
+import ./machine { Degrees }
 import ./prescription { Prescription, Wanted }
 import ./request
+import ./wind { WindKmh }
 
 fn machine_after(commands: [Str]) -> Machine {
   var machine = Machine()

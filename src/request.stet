@@ -2,9 +2,10 @@
 
 import ./field { Direction, Sector, TowerNumber }
 import ./ground { Grip }
-import ./machine { Degrees, WindKmh }
+import ./machine { Degrees }
 import ./map_text
 import ./prescription { Prescription }
+import ./wind { WindKmh }
 
 pub const max_skip = 86_400
 
