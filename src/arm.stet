@@ -151,6 +151,10 @@ pub fn Arm.drive(edit self, direction: Direction, allowed_mm: Int, terrain: Grou
 
 // In the next second, each inner tower then makes for its line, however little it's behind.
 pub fn Arm.start_inner_motors(edit self) {
+  claim every number: TowerNumber {
+    @tower(number).position_mm == (old self).tower(number).position_mm
+  }
+
   for number in 1..tower_count { @towers[number - 1].is_driving = true }
 }
 

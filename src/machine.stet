@@ -56,6 +56,9 @@ pub type Machine {
     if @is_open[ring] { not @map.excludes(ring, @arm.sprinkler_bearing(ring)) }
   }
 
+  // The end tower never overshoots a stride or a run.
+  claim 0 <= @cycle.moved_mm <= 250 and (@travel_left_mm else 0) >= 0
+
   // A patch that's excluded, or wants no water, is never owed any.
   claim every patch: Patch {
     @map.wanted(patch).mm() > 0 or @backlog.owed_seconds(patch) == 0
@@ -261,7 +264,6 @@ fn Machine.travel(edit self) {
   claim (@mode is :running) == (@arm.is_in_line() and @arm.grip(7, @ground) > 0)
 
   @is_open = [false; ring_count]
-  if @is_finishing() { @arm.start_inner_motors() }
   limit_mm = if @must_stop_short() { stride_mm - @cycle.moved_mm - 1 } else { stride_mm }
   moved_mm = @arm.drive(@direction, min(@allowed_mm(), limit_mm), @ground)
   @cycle.moved_mm += moved_mm
@@ -432,6 +434,7 @@ fn Machine.tick(edit self) {
   if @seconds % ground.drying_interval_seconds == 0 { @ground.dry_one_step() }
   if @mode is not :running { return }
 
+  if @is_finishing() { @arm.start_inner_motors() }
   @work()
   if @mode is :running { @advance_cycle() }
 }
