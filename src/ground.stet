@@ -30,6 +30,14 @@ pub fn Ground.soak(edit self, patch: Patch, landed_ml: Int) -> Int {
   proved require landed_ml >= 0
   claim 0 <= result <= landed_ml
 
+  // The rest stays on this patch, and none runs off until the patch holds 30 mm.
+  claim every other: Patch {
+    @held_ml(other)
+      == (old self).held_ml(other) + if other == patch { landed_ml - result } else { 0 }
+  }
+
+  claim result == 0 or @held_ml(patch) == 30 * ml_per_mm(patch.ring)
+
   room_ml = saturated_mm * ml_per_mm(patch.ring) - @held_ml(patch)
   soaked_ml = min(landed_ml, room_ml)
   @water_ml[patch.index()] += soaked_ml

@@ -27,6 +27,8 @@ pub fn Ledger.map_ml(self) -> Int {
 pub fn Ledger.record(edit self, patch: Patch, pumped_ml: Int, wind_ml: Int, runoff_ml: Int) {
   proved require wind_ml >= 0 and runoff_ml >= 0 and wind_ml + runoff_ml <= pumped_ml
   claim @meter_ml == old @meter_ml + pumped_ml
+  claim @wind_ml == old @wind_ml + wind_ml and @runoff_ml == old @runoff_ml + runoff_ml
+  claim @applied_ml(patch) == (old self).applied_ml(patch) + pumped_ml - wind_ml - runoff_ml
   claim every other: Patch {
     other == patch or @applied_ml(other) == (old self).applied_ml(other)
   }

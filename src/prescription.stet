@@ -9,6 +9,8 @@ pub type DepthMm = Int where 0 <= it <= max_depth_mm
 pub type Wanted = depth(DepthMm) | excluded
 
 pub fn Wanted.mm(self) -> DepthMm {
+  claim self == :depth(result) or (self == :excluded and result == 0)
+
   match self {
     :depth(mm) => mm
     :excluded => 0
@@ -25,6 +27,10 @@ pub fn Prescription.new() -> Prescription {
 pub fn Prescription.wanted(self, patch: Patch) -> Wanted { @patches[patch.index()] }
 
 pub fn Prescription.set(edit self, patch: Patch, wanted: Wanted) {
+  claim every other: Patch {
+    @wanted(other) == if other == patch { wanted } else { (old self).wanted(other) }
+  }
+
   @patches[patch.index()] = wanted
 }
 
