@@ -40,6 +40,18 @@ pub spec fn Callers.is_newest(self, caller: Endpoint, number: u64) -> Bool {
   }
 }
 
+// No caller that `earlier` had heard in the last two minutes has been forgotten, had its number
+// lowered or had its time cut short.
+pub spec fn Callers.keeps_recent(self, earlier: Callers, now: MonotonicTime) -> Bool {
+  every caller: Endpoint {
+    if earlier.latest.get(caller) is some(was) and now - was.heard < 2m {
+      @latest.get(caller) is some(last)
+        and last.number >= was.number
+        and (last.heard == was.heard or last.heard == now)
+    }
+  }
+}
+
 // When it's full, new callers have to wait. Forgetting an old one early would let its commands
 // run twice.
 pub fn Callers.judge(self, caller: Endpoint, received: Request) -> Verdict {

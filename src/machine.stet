@@ -430,6 +430,16 @@ fn Machine.tick(edit self) {
   claim @arm.is_in_line() or @ledger == old @ledger
   claim old @mode is :running or (@arm == old @arm and @ledger == old @ledger)
 
+  // A running machine does each second's work once, and waters in no other way.
+  claim Machine.work.calls.size == if old @mode is :running { 1 } else { 0 }
+  claim never uses Machine.order_water except [Machine.work]
+  claim never uses Machine.sprinkle except [Machine.work]
+
+  // The cycle counts that second, so it isn't called for again.
+  claim if @mode is :running {
+    @cycle.seconds == old @cycle.seconds + 1 or @cycle == Cycle {}
+  }
+
   @seconds += 1
   if @seconds % ground.drying_interval_seconds == 0 { @ground.dry_one_step() }
   if @mode is not :running { return }

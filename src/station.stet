@@ -29,6 +29,8 @@ pub fn Station.visit_tables(edit self, edit visitor: Visitor) {
 // After the process has been suspended, the backlog is worked off over several calls, so that
 // none of them holds the server for long.
 pub fn Station.catch_up(edit self, now: MonotonicTime) {
+  claim @callers.keeps_recent(old @callers, now)
+
   @callers.forget_silent(now)
   due = (now - @started).ms() * @time_scale / 1000
   if due <= @paced_seconds { return }
@@ -38,6 +40,8 @@ pub fn Station.catch_up(edit self, now: MonotonicTime) {
 }
 
 pub fn Station.answer(edit self, caller: Endpoint, received: Request, now: MonotonicTime) -> Text {
+  claim @callers.keeps_recent(old @callers, now)
+
   @catch_up(now)
   @respond(caller, received, now)
 }
