@@ -6,16 +6,20 @@ import tasks
 
 type Caller { socket: net.Socket, number: Int = 0 }
 
+fn receive(socket: net.Socket) -> Text {
+  var bytes = List<u8>()
+  if tasks.limit_waits(20s, () => Udp.receive(socket, edit bytes, 65_535)) is not :ok(_, _) {
+    panic("no reply")
+  }
+
+  bytes.utf8_lossy()
+}
+
 // Returns the reply's lines after the first, which has to be an "ok".
 fn Caller.ask(edit self, command: Str) -> Text {
   @number += 1
   if Udp.write(@socket, "{@number} {command}") is not :sent { panic("couldn't send") }
-  var bytes = List<u8>()
-  if tasks.limit_waits(20s, () => Udp.receive(@socket, edit bytes, 65_535)) is not :ok(_, _) {
-    panic("no reply")
-  }
-
-  reply = bytes.utf8_lossy()
+  reply = receive(@socket)
   reply.strip_prefix("ok {@number}\n") else panic("the reply was {reply}")
 }
 
@@ -65,6 +69,29 @@ fn send_the_largest_requests(edit caller: Caller) {
   if values(caller.ask("status"), "time") != ["{7 * 86_400}"] { panic("a week didn't pass") }
 }
 
+// Each count has a loopback address of its own, so that it's a new caller.
+fn ask_as_new_caller(count: Int, port: net.Port, request: Str) -> Text {
+  address = "127.{1 + count / 62_500}.{count / 250 % 250}.{1 + count % 250}"
+  socket = net.listen_udp(net.any_host(address), 0)
+  if Udp.send(socket, "127.0.0.1", port, request) is not :sent { panic("couldn't send") }
+  receive(socket)
+}
+
+// This takes a few seconds. It would take minutes if each change copied the table of callers.
+fn fill_the_table_of_callers(edit caller: Caller, port: net.Port) {
+  started = Clock.monotonic()
+  for count in 1..100_000 {
+    if ask_as_new_caller(count, port, "1 wind 5") != "ok 1\n" { panic("caller {count} failed") }
+    if Clock.monotonic() - started > 90s { panic("only {count} callers were served in time") }
+  }
+
+  if ask_as_new_caller(0, port, "1 stop") != "error 1 too_many_callers\n" {
+    panic("a caller over the limit wasn't refused")
+  }
+
+  _ = caller.ask("stop")
+}
+
 fn main() {
   program = Env.get("PROGRAM") else panic("PROGRAM isn't set")
   port = settings.port("PORT") else panic("PORT isn't set")
@@ -77,6 +104,7 @@ fn main() {
   var caller = Caller { socket }
   water_a_turn(edit caller)
   send_the_largest_requests(edit caller)
+  fill_the_table_of_callers(edit caller, port)
 
   if exec.stop(server, :term, 10s) is not :exited(0) { panic("the server didn't stop cleanly") }
 }
