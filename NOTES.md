@@ -2,6 +2,8 @@
 
 ## Open questions about the spec
 - **Who may drive the machine?** The spec names no accounts, so anyone who can reach the port may.
+  They can also shut others out. About 20 `skip 86400` a second use all of the server's time, and
+  while 100,000 sockets are remembered a new caller can't even `stop`. The alternative is a key.
 - **Does the field outlive the server?** The spec doesn't ask for that, so a restart gives a dry
   field, an empty map and a parked arm.
 - **Is the wanted depth what leaves the pipe, or what stays on the ground?** It's taken as what
@@ -10,9 +12,12 @@
   What the wind carries off lands on no patch.
 - **Is water still owed after a run is cut short?** It's taken that it is. A run that's stopped or
   replaced just past a sector's edge can leave the inner patches owed a few strides' water, each
-  0.7% of their depth. The next run gives it, on top of its own.
+  0.7% of their depth, or over 10% if a tower was bogged. The next run gives it, on top of its own.
+  The alternative is to cancel it, and leave those patches short.
 - **Which of two callers' commands is the newer?** Datagrams carry no time, so rule 6 is kept for
-  each socket by itself, and for two minutes. Between sockets, the last to arrive wins.
+  each socket by itself, and for two minutes. Between sockets, the last to arrive wins. A change
+  that got `too_many_callers` isn't remembered, so a late copy of it can still be made. The
+  alternative is one numbering that all callers share.
 
 ## Rules that must always hold
 1. A tower too far out of line stops both the motion and the water.
@@ -45,7 +50,8 @@
 - The ground holds 30 mm, and the rest runs off, onto no other patch. It dries by 0.5 mm an hour,
   which doesn't lower the water that's counted as applied.
 - A tower's wheels run on the outermost ring of its span, and lose 6% of their grip for each
-  millimeter there over 20. A repair doesn't dry the ground.
+  millimeter there over 20. A repair doesn't dry the ground. A tower's speed is rounded up to a
+  whole millimeter a second, so a grip of 99 is as fast as 100.
 - An end tower with no grip at all is a fault too, although the arm stays straight.
 - `stop` doesn't clear a fault, and the machine stays stopped after a repair.
 - Time that the server missed while it was suspended is made up, a simulated day at a time.
