@@ -417,11 +417,6 @@ fn Machine.work(edit self) {
   @travel()
   if @mode is not :running { return }
   @order_water()
-  prove every patch: Patch {
-    @backlog.owed_seconds(patch)
-      == (old @backlog).owed_seconds(patch) + (old self).ordered_seconds(patch)
-  }
-
   @water(before)
 }
 

@@ -181,7 +181,7 @@ test "a run parks only once every ring of its last sector has had the same depth
   }
 }
 
-test "a run parks without a tower that's bogged short of the last sector, but waits for a slow one" {
+test "a run waits for a slow tower to reach its last sector, but not for a bogged one" {
   // The run ends 100 mm into sector 1, and that stride calls for 7 s of each sprinkler.
   (grip, seconds) = each((0, 0), (1, 7))
   var machine = dry_machine_after([(:forward, 2)])
