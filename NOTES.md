@@ -1,23 +1,7 @@
 # Notes
 
 ## Open questions about the spec
-- **Who may drive the machine?** The spec names no accounts, so anyone who can reach the port may.
-  They can also shut others out. About 20 `skip 86400` a second use all of the server's time, and
-  while 100,000 sockets are remembered a new caller can't even `stop`. The alternative is a key.
-- **Does the field outlive the server?** The spec doesn't ask for that, so a restart gives a dry
-  field, an empty map and a parked arm.
-- **Is the wanted depth what leaves the pipe, or what stays on the ground?** It's taken as what
-  leaves the pipe on each pass, as on a real machine. Wind and runoff then show as a shortfall.
-- **How wide is a sprinkler's spray?** It's taken as a point, which waters only the patch below it.
-  What the wind carries off lands on no patch.
-- **Is water still owed after a run is cut short?** It's taken that it is. A run that's stopped or
-  replaced just past a sector's edge can leave the inner patches owed a few strides' water, each
-  0.7% of their depth, or over 10% if a tower was bogged. The next run gives it, on top of its own.
-  The alternative is to cancel it, and leave those patches short.
-- **Which of two callers' commands is the newer?** Datagrams carry no time, so rule 6 is kept for
-  each socket by itself, and for two minutes. Between sockets, the last to arrive wins. A change
-  that got `too_many_callers` isn't remembered, so a late copy of it can still be made. The
-  alternative is one numbering that all callers share.
+None.
 
 ## Rules that must always hold
 1. A tower too far out of line stops both the motion and the water.
@@ -26,26 +10,56 @@
 4. Each patch gets its own depth, whatever its neighbors want.
 5. A map is taken whole or not at all.
 6. A datagram that comes twice or late never repeats a command or undoes a newer one.
+7. A job that's done has given each patch of its arc exactly its depth from the pipe, and no other
+   patch anything, however often it was paused, faulted or kept waiting. It never gives more.
+8. None of a job's water runs off.
+
+Rules 1 to 6 hold during a job too.
 
 ## Other rules
+- Anyone who can reach the port may drive the machine. They can also shut others out: about 20
+  `skip 86400` a second use all of the server's time, and while 100,000 sockets are remembered a new
+  caller can't even `stop`.
+- A restart gives a dry field, an empty map, a parked arm and no job.
+- The wanted depth is what leaves the pipe. Wind and runoff show as a shortfall.
+- A sprinkler's spray is a point, which waters only the patch below it. What the wind carries off
+  lands on no patch.
+- Water is still owed after a plain run is cut short. One that's stopped or replaced just past a
+  sector's edge can leave the inner patches owed a few strides' water, each 0.7% of their depth, or
+  over 10% if a tower was bogged. The next plain run gives it, on top of its own.
+- Datagrams carry no time, so rule 6 is kept for each socket by itself, and for two minutes. Between
+  sockets, the last to arrive wins. A change that got `too_many_callers` isn't remembered, so a late
+  copy of it can still be made.
 - The end tower moves in strides of 250 mm. For each stride, a sprinkler runs a second for each
-  millimeter that its patch wants. So a slipping end tower takes longer, but gives no more water.
+  millimeter that its patch wants, or in a job, of the pass's share. So a slipping end tower takes
+  longer, but gives no more water.
 - A stride's water is for the sector that the end tower takes it in. A sprinkler that trails is
   shut until it reaches that sector, and the arm then waits while it makes up what it missed.
-- A run that has gone its degrees doesn't park while a patch of its last stride is owed water. The
-  inner towers close up first, and the sprinklers finish. It doesn't wait for a tower with no grip.
+- A plain run that has gone its degrees doesn't park while a patch of its last stride is owed water.
+  The inner towers close up first, and the sprinklers finish. It doesn't wait for a tower with no
+  grip. A job doesn't leave a sector while a patch there is owed water.
 - A sprinkler on the very edge of the stride's sector waters that sector, unless `sprinklers` shows
   it over an excluded patch. So a forward stride stops a millimeter short of an excluded neighbor
   until the pulse has ended, which can add a second.
 - What a patch misses is given the next time its sprinkler is there, unless a new map changes that
-  patch.
+  patch, or a job is begun or cancelled.
 - `speed_percent` and `share_percent` are the plan for where the arm is, on firm ground, and are 0
-  unless it's running. A sprinkler that's waiting to reach its patch has a share of 0, and making up
-  shows only in `valve`. `motor` and `valve` tell of the last second.
-- A map can be replaced, and a run reversed, without stopping. A new `start` replaces the old one's
-  degrees, and counts from where the arm is. A stride that one run began is finished by the next,
-  and is watered only once.
-- Every pass gives the wanted depth again, whatever the patch has had before.
+  unless it's running and not waiting. A sprinkler that's waiting to reach its patch has a share of
+  0, and making up shows only in `valve`. `motor` and `valve` tell of the last second, but are off
+  as soon as the machine stops or a job begins to wait.
+- With no job open, a map can be replaced, and a run reversed, without stopping. A new `start`
+  replaces the old one's degrees, and counts from where the arm is. A stride that one run began is
+  finished by the next, and is watered only once.
+- Beginning or cancelling a job drops the rest of the stride that's under way, with its water. The
+  next stride begins where the arm is.
+- Every job, and every pass of a plain run, gives the wanted depth again, whatever the patch has had
+  before.
+- A job's nearer end is measured from the end tower, to the millimeter. An arm that's inside the arc
+  walks to an end too, and no wind holds it up until it's there.
+- A pass crosses the whole arc, and goes at full speed where it has nothing to give. It waits for
+  the wind there too.
+- A job that's cancelled while it's positioning, or waiting to begin a pass, shows the pass that was
+  about to begin.
 - The wind takes half a percent of the water for each km/h. It's calm at first.
 - The ground holds 30 mm, and the rest runs off, onto no other patch. It dries by 0.5 mm an hour,
   which doesn't lower the water that's counted as applied.
