@@ -24,6 +24,9 @@ pub const rings_per_span = 4
 pub const ring_count = tower_count * rings_per_span
 pub const patch_count = sector_count * ring_count
 
+// How far the end tower goes to cross a sector.
+pub const sector_mm = millidegrees_per_sector * tower_count
+
 pub type Sector = Int where 0 <= it < sector_count
 pub type Ring = Int where 0 <= it < ring_count
 pub data Patch { sector: Sector, ring: Ring }

@@ -11,8 +11,7 @@
 import ./arm { Arm, motor_mm_per_second }
 import ./backlog { Backlog }
 import ./field {
-  Direction, Patch, Ring, Sector, TowerNumber, ml_per_mm, millidegrees_per_sector, ring_count,
-  tower_count,
+  Direction, Patch, Ring, Sector, TowerNumber, ml_per_mm, ring_count, sector_mm, tower_count,
 }
 import ./ground { Grip, Ground, full_grip }
 import ./ledger { Ledger }
@@ -21,7 +20,6 @@ import ./wind { Wind, WindKmh }
 
 const stride_mm = 250
 pub const stride_seconds = stride_mm / motor_mm_per_second
-const sector_mm = millidegrees_per_sector * tower_count
 const strides_per_sector = sector_mm / stride_mm
 
 // How far a run goes before it parks: up to a hundred turns.
