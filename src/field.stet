@@ -17,6 +17,10 @@ pub table Direction | sign: Int {
   backward          | -1
 }
 
+pub fn Direction.reversed(self) -> Direction {
+  if self == :forward { :backward } else { :forward }
+}
+
 // The field is cut into sectors clockwise from north, and into rings outward from the pivot.
 pub const sector_count = 72
 pub const millidegrees_per_sector = millidegrees_per_turn / sector_count
