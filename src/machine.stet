@@ -8,12 +8,15 @@
 // The inner towers trail by a few strides, and by more at some times than at others. So a sprinkler
 // may reach a sector late, and then makes up what its patch is owed.
 
+part machine_job
+
 import ./arm { Arm, motor_mm_per_second }
 import ./backlog { Backlog }
 import ./field {
   Direction, Patch, Ring, Sector, TowerNumber, ml_per_mm, ring_count, sector_mm, tower_count,
 }
 import ./ground { Grip, Ground, full_grip }
+import ./job as jobs { Job, Order }
 import ./ledger { Ledger }
 import ./prescription { DepthMm, Prescription }
 import ./wind { Wind, WindKmh }
@@ -29,7 +32,7 @@ pub type Degrees = Int where 1 <= it <= 36_000
 pub type Fault = out_of_line(TowerNumber) | end_tower_stuck
 
 pub type Mode = stopped | running | faulted(Fault)
-pub type Refusal = needs_repair | no_fault
+pub type Refusal = needs_repair | no_fault | job_open | nothing_to_water
 
 // How much of the current cycle is done, and which way the end tower last moved in it.
 data Cycle { seconds: Size = 0, moved_mm: Int = 0, heading: Direction = :forward }
@@ -44,6 +47,7 @@ pub type Machine {
   pub readonly ground: Ground = Ground(),
   pub readonly wind: Wind = Wind(),
   pub readonly is_open: [Bool; ring_count] = [false; ring_count],  // each ring's sprinkler
+  pub readonly job: Job? = none,  // the latest
   travel_left_mm: Int? = none,  // along the end tower's track, if the run has an end
   cycle: Cycle = Cycle {},
   backlog: Backlog = Backlog(),
@@ -136,28 +140,27 @@ fn Machine.watered_patch(self, ring: Ring) -> Patch {
 pub fn Machine.pulse_seconds(self, ring: Ring) -> DepthMm {
   patch = @watered_patch(ring)
   is_waiting = patch.sector != @stride_sector() or @map.wanted(@arm.patch_under(ring)) is :excluded
-  if is_waiting { 0 } else { @map.wanted(patch).mm() }
+  if is_waiting { 0 } else { @dose_mm(patch) }
 }
 
 // How long a cycle takes where the arm is now, on firm ground and with nothing to make up.
 pub fn Machine.cycle_seconds(self) -> Int {
   sector = @stride_sector()
   var longest = stride_seconds
-  for ring in 0..ring_count {
-    longest = max(longest, @map.wanted(Patch { sector, ring }).mm())
-  }
+  for ring in 0..ring_count { longest = max(longest, @dose_mm(Patch { sector, ring })) }
 
   longest
 }
 
 // The sprinklers stay shut until the next second has checked them against the new map.
-pub fn Machine.load_map(edit self, take map: Prescription) {
+pub fn Machine.load_map(edit self, take map: Prescription) fails Refusal {
   claim @map == old map and @mode == old @mode
   claim every patch: Patch {
     spec is_kept = @map.wanted(patch) == (old @map).wanted(patch)
     @backlog.owed_seconds(patch) == if is_kept { (old @backlog).owed_seconds(patch) } else { 0 }
   }
 
+  if @has_open_job() { fail :job_open }
   @is_open = [false; ring_count]
   @backlog.cancel_changed(@map, map)
   @map = map
@@ -182,6 +185,7 @@ pub fn Machine.start(edit self, direction: Direction, degrees: Degrees?) fails R
   }
 
   if @mode is :faulted(_) { fail :needs_repair }
+  if @has_open_job() { fail :job_open }
   @mode = :running
   @direction = direction
   @travel_left_mm = degrees.map(it => it * 1000 * tower_count)
@@ -232,7 +236,7 @@ fn Machine.must_stop_short(self) -> Bool {
   sector = @stride_sector()
   next = (sector + 1) % field.sector_count
   for ring in 0..ring_count {
-    is_pulsing = @cycle.seconds < @map.wanted(Patch { sector, ring }).mm()
+    is_pulsing = @cycle.seconds < @dose_mm(Patch { sector, ring })
     if is_pulsing and @map.wanted(Patch { sector: next, ring }) is :excluded { return true }
   }
 
@@ -241,12 +245,13 @@ fn Machine.must_stop_short(self) -> Bool {
 
 // At the end of a run there's no next stride to draw the inner towers on. So if a patch is still
 // owed water they close up, and the run lasts until its sprinkler has paid or can get no nearer.
+// A job's leg lasts until it has paid.
 fn Machine.is_finishing(self) -> Bool {
   if @travel_left_mm != 0 { return false }
   (sector, can_move) = (@stride_sector(), @arm.can_close_up(@direction, @ground))
   for ring in 0..ring_count {
     is_owed = @backlog.owed_seconds(Patch { sector, ring }) > 0
-    if is_owed and (can_move or @pulse_seconds(ring) > 0) { return true }
+    if is_owed and (@has_open_job() or can_move or @pulse_seconds(ring) > 0) { return true }
   }
 
   false
@@ -276,7 +281,7 @@ fn Machine.travel(edit self) {
 // Each patch of the stride's sector is owed a second for each of the cycle's first seconds, up to
 // its own depth.
 spec fn Machine.ordered_seconds(self, patch: Patch) -> Int {
-  if patch.sector == @stride_sector() and @cycle.seconds < @map.wanted(patch).mm() { 1 } else { 0 }
+  if patch.sector == @stride_sector() and @cycle.seconds < @dose_mm(patch) { 1 } else { 0 }
 }
 
 fn Machine.order_water(edit self) {
@@ -292,7 +297,7 @@ fn Machine.order_water(edit self) {
     }
 
     patch = Patch { sector, ring }
-    if @cycle.seconds < @map.wanted(patch).mm() { @backlog.add_second(patch) }
+    if @cycle.seconds < @dose_mm(patch) { @backlog.add_second(patch) }
   }
 }
 
@@ -381,7 +386,8 @@ fn Machine.advance_cycle(edit self) {
 
   // A run can end partway through a stride, whose water mustn't be given again by the next run.
   if @cycle.moved_mm == stride_mm { @cycle = Cycle {} }
-  if @travel_left_mm == 0 { @stop() }
+  if @travel_left_mm != 0 { return }
+  if @has_open_job() { @finish_leg() } else { @stop() }
 }
 
 // One second of travel and water.
@@ -439,7 +445,7 @@ fn Machine.tick(edit self) {
 
   if @is_finishing() { @arm.start_inner_motors() }
   @work()
-  if @mode is :running { @advance_cycle() }
+  if @has_reached_arc() { @finish_leg() } else if @mode is :running { @advance_cycle() }
 }
 
 pub fn Machine.run_for(edit self, seconds: Int) {

@@ -118,5 +118,6 @@ pub fn apply(edit machine: Machine, change: Change) fails Refusal {
     :wind(kmh) => machine.set_wind(kmh)
     :mud(tower, sector, grip) => machine.set_mud_hole(tower, sector, grip)
     :skip(seconds) => machine.run_for(seconds)
+    :job(order) => machine.begin_job(order)
   }
 }

@@ -1,7 +1,9 @@
 // Reads a request, which is a number that the caller chose and then a command.
 
+import ./arc { Arc }
 import ./field { Direction, Sector, TowerNumber }
 import ./ground { Grip }
+import ./job { Order, PassMm }
 import ./machine { Degrees }
 import ./map_text
 import ./prescription { Prescription }
@@ -21,6 +23,7 @@ pub type Change =
   | wind(WindKmh)
   | mud(TowerNumber, Sector, Grip)
   | skip(Skip)
+  | job(Order)
 
 pub type Command = poll(Poll) | change(Change)
 
@@ -51,6 +54,7 @@ pub fn Request.command(self) -> Command fails Malformed {
     "wind" => parse_wind(arguments)
     "mud" => parse_mud(arguments)
     "skip" => parse_skip(arguments)
+    "job" => parse_job(arguments)
     else => fail :unknown_command
   }
 
@@ -100,4 +104,14 @@ fn parse_mud(arguments: [Str]) -> Command? {
 fn parse_skip(arguments: [Str]) -> Command? {
   [seconds] = arguments else return none
   :change(:skip(try Skip.of(try seconds.parse_digits(10))))
+}
+
+fn parse_job(arguments: [Str]) -> Command? {
+  [first, last, pass_mm] = arguments else return none
+  arc = Arc {
+    first: try Sector.of(try first.parse_digits(10)),
+    last: try Sector.of(try last.parse_digits(10)),
+  }
+
+  :change(:job(Order { arc, pass_mm: try PassMm.of(try pass_mm.parse_digits(10)) }))
 }

@@ -11,6 +11,9 @@ test "each command is read with its arguments, up to their limits" {
   expect parse("mud 1 0 100") == :change(:mud(1, 0, 100))
   expect parse("mud 7 71 0") == :change(:mud(7, 71, 0))
   expect parse("skip 0") == :change(:skip(0)) and parse("skip 86400") == :change(:skip(86_400))
+  expect parse("job 0 71 1") == :change(:job(Order { arc: Arc { first: 0, last: 71 }, pass_mm: 1 }))
+  expect parse("job 71 0 30")
+    == :change(:job(Order { arc: Arc { first: 71, last: 0 }, pass_mm: 30 }))
 }
 
 test "an argument that's out of range, missing or left over is refused" {
@@ -35,6 +38,11 @@ test "an argument that's out of range, missing or left over is refused" {
     "skip -1",
     "skip 1 2",
     "skip 99999999999999999999",
+    "job 72 0 25",
+    "job 0 72 25",
+    "job 0 71 0",
+    "job 0 71 31",
+    "job 0 71",
   )
   expect parse(text) fails :bad_arguments
 }

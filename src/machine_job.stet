@@ -1,0 +1,54 @@
+// How the machine carries out a job. Each leg is a run like any other, and when it has gone its
+// distance the next begins.
+
+part of machine
+
+fn Machine.has_open_job(self) -> Bool { @job is some(job) and job.is_open() }
+
+// The depth that the arm gives a patch as it crosses it now.
+fn Machine.dose_mm(self, patch: Patch) -> DepthMm {
+  depth_mm = @map.wanted(patch).mm()
+  job = @job else return depth_mm
+  match job.stage {
+    :positioning => 0
+    :crossing => job.share_mm(depth_mm)
+    :done => depth_mm
+  }
+}
+
+// Forgets the water that's owed, and the rest of the current stride.
+fn Machine.drop_owed_water(edit self) {
+  @is_open = [false; ring_count]
+  @backlog = Backlog()
+  @cycle = Cycle {}
+}
+
+pub fn Machine.begin_job(edit self, order: Order) fails Refusal {
+  if @mode is :faulted(_) { fail :needs_repair }
+  if @has_open_job() { fail :job_open }
+  approach = order.arc.approach(@arm.tower(tower_count).position_mm)
+  planned = jobs.plan(order, @map, approach.first_pass) else fail :nothing_to_water
+
+  @drop_owed_water()
+  @job = planned
+  @mode = :running
+  @direction = approach.walk.direction
+  @travel_left_mm = approach.walk.distance_mm
+  if @has_reached_arc() { @finish_leg() }
+}
+
+// The walk is dry, so its last stride has no pulses to wait for.
+fn Machine.has_reached_arc(self) -> Bool {
+  @travel_left_mm == 0 and @job is some(job) and job.stage is :positioning
+}
+
+// Every leg ends on an edge, so the next one's strides fit its sector exactly.
+fn Machine.finish_leg(edit self) {
+  proved require @has_open_job()
+
+  edit job = @job else panic("a job is open")
+  job.finish_leg()
+  @cycle = Cycle {}
+  @direction = job.direction
+  if job.is_open() { @travel_left_mm = sector_mm } else { @stop() }
+}

@@ -1,0 +1,82 @@
+import ./arc { Arc }
+import ./field { sector_count }
+import ./job { PassMm }
+
+fn order_for(first: Sector, last: Sector, pass_mm: PassMm) -> Order {
+  Order { arc: Arc { first, last }, pass_mm }
+}
+
+fn Machine.run_job(edit self, order: Order) {
+  @begin_job(order)
+  while @mode == :running { @tick() }
+}
+
+test "a job walks to its arc dry and at full speed, and begins to water on arriving" {
+  // The walk needn't be a whole number of strides.
+  early = each(0..6)
+  var machine = machine_with("0-71/0-27=20")
+  machine.start(:forward, none)
+  machine.run_for(early)
+  before_ml = machine.ledger.meter_ml
+  machine.begin_job(order_for(2, 3, 10))
+  machine.run_for(1400 - early)
+  expect machine.arm.tower_bearing(tower_count) == 10_000 and machine.ledger.meter_ml == before_ml
+
+  machine.run_for(1)
+  expect machine.is_open[27] and machine.cycle_seconds() == 10
+}
+
+test "a job's speed and pulses follow each pass's shares" {
+  var machine = machine_with("0/0-2=19,7,1")
+  machine.begin_job(order_for(0, 0, 10))
+  for (direction, shares) in [(Direction.forward, [10, 4, 1]), (:backward, [9, 3, 0])] {
+    expect machine.mode == :running and machine.direction == direction
+    var open_seconds = [0; 3]
+    for _ in 0..70 * shares[0] {
+      machine.tick()
+      for ring in 0..3 {
+        if machine.is_open[ring] { open_seconds[ring] += 1 }
+      }
+    }
+
+    expect machine.arm.tower_bearing(tower_count) == 2500
+    for ring in 0..3 { expect open_seconds[ring] == 70 * shares[ring] }
+    machine.run_for(70 * shares[0])
+  }
+
+  expect machine.mode == :stopped and machine.arm.tower_bearing(tower_count) == 0
+  expect machine.ledger.patches_ml[..3] == [19 * 8960, 7 * 3 * 8960, 5 * 8960]
+}
+
+test "a job gives its arc exactly its depths, and nothing else any, however the arm was left" (
+  moves: Moves,
+  seed: u64,
+  deepest: Shallow,
+) {
+  set_time_limit(120s)
+  (first, last) = each<(Sector, Sector)>((0, 1), (70, 71), (71, 0))
+  var machine = dry_machine_after(moves)
+  machine.load_map(patchwork(seed, deepest))
+  machine.run_job(order_for(first, last, 3))
+  for sector in 0..sector_count {
+    for ring in 0..ring_count {
+      patch = Patch { sector, ring }
+      depth = if sector == first or sector == last { machine.map.wanted(patch).mm() } else { 0 }
+      expect machine.ledger.applied_ml(patch) == depth * ml_per_mm(ring)
+    }
+  }
+}
+
+test "beginning a job drops the water that a plain run left owed" {
+  var machine = machine_with_a_trailing_span()
+  machine.set_mud_hole(1, 0, 100)
+  machine.run_job(order_for(1, 1, 10))
+  expect machine.ledger.applied_ml(Patch { sector: 1, ring: 0 }) == 10 * 8960
+}
+
+test "once a job is done, a plain run gives the whole depth in one pass" {
+  var machine = machine_with("0/0=10")
+  machine.run_job(order_for(0, 0, 5))
+  machine.run_until_parked(:forward, 5)
+  expect machine.ledger.meter_ml == 20 * 8960 and machine.seconds == 2800
+}
