@@ -25,6 +25,11 @@ pub fn Ground.new() -> Ground { Ground { water_ml: List.filled(patch_count, 0) }
 
 pub fn Ground.held_ml(self, patch: Patch) -> Int { @water_ml[patch.index()] }
 
+// How much more a patch can take before any runs off.
+pub fn Ground.room_ml(self, patch: Patch) -> Int {
+  saturated_mm * ml_per_mm(patch.ring) - @held_ml(patch)
+}
+
 // Returns what ran off.
 pub fn Ground.soak(edit self, patch: Patch, landed_ml: Int) -> Int {
   proved require landed_ml >= 0
@@ -38,8 +43,7 @@ pub fn Ground.soak(edit self, patch: Patch, landed_ml: Int) -> Int {
 
   claim result == 0 or @held_ml(patch) == 30 * ml_per_mm(patch.ring)
 
-  room_ml = saturated_mm * ml_per_mm(patch.ring) - @held_ml(patch)
-  soaked_ml = min(landed_ml, room_ml)
+  soaked_ml = min(landed_ml, @room_ml(patch))
   @water_ml[patch.index()] += soaked_ml
   landed_ml - soaked_ml
 }

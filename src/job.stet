@@ -4,12 +4,13 @@
 import ./arc { Arc }
 import ./field { Direction, Patch, Sector, ml_per_mm, ring_count, sector_count }
 import ./prescription { DepthMm, Prescription }
+import ./wind { WindKmh }
 
 // Dry ground has room for the deepest pass.
 pub type PassMm = Int where 1 <= it <= 30
 
 // What the caller asked for.
-pub data Order { arc: Arc, pass_mm: PassMm }
+pub data Order { arc: Arc, pass_mm: PassMm, max_wind_kmh: WindKmh? = none }
 
 pub type Stage = positioning | crossing | done
 

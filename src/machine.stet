@@ -166,7 +166,16 @@ pub fn Machine.load_map(edit self, take map: Prescription) fails Refusal {
   @map = map
 }
 
-pub fn Machine.set_wind(edit self, kmh: WindKmh) { @wind.kmh = kmh }
+fn Machine.rest_unless_working(edit self) {
+  if @is_working() { return }
+  @arm.stop_motors()
+  @is_open = [false; ring_count]
+}
+
+pub fn Machine.set_wind(edit self, kmh: WindKmh) {
+  @wind.kmh = kmh
+  @rest_unless_working()
+}
 
 pub fn Machine.set_mud_hole(edit self, tower: TowerNumber, sector: Sector, grip: Grip) {
   @ground.set_mud_hole(tower, sector, grip)
@@ -439,9 +448,10 @@ fn Machine.tick(edit self) {
     @cycle.seconds == old @cycle.seconds + 1 or @cycle == Cycle {}
   }
 
+  is_working = @is_working()
   @seconds += 1
   if @seconds % ground.drying_interval_seconds == 0 { @ground.dry_one_step() }
-  if @mode is not :running { return }
+  if not is_working { return }
 
   if @is_finishing() { @arm.start_inner_motors() }
   @work()

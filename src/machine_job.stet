@@ -3,6 +3,8 @@
 
 part of machine
 
+pub type Wait = wind | ground
+
 fn Machine.has_open_job(self) -> Bool { @job is some(job) and job.is_open() }
 
 // The depth that the arm gives a patch as it crosses it now.
@@ -15,6 +17,27 @@ fn Machine.dose_mm(self, patch: Patch) -> DepthMm {
     :done => depth_mm
   }
 }
+
+// The wind isn't counted on to take any of it, since it may drop.
+fn Machine.has_room_for_pass(self, sector: Sector) -> Bool {
+  for ring in 0..ring_count {
+    patch = Patch { sector, ring }
+    if @ground.room_ml(patch) < @dose_mm(patch) * ml_per_mm(ring) { return false }
+  }
+
+  true
+}
+
+// What a job has to wait for. It's worked out afresh each time, so a wait ends by itself.
+pub fn Machine.wait(self) -> Wait? {
+  job = try @job
+  if job.stage is not :crossing { return none }
+  if job.order.max_wind_kmh is some(limit) and @wind.kmh > limit { return :wind }
+  is_at_edge = @travel_left_mm == sector_mm
+  if is_at_edge and not @has_room_for_pass(job.sector()) { :ground } else { none }
+}
+
+pub fn Machine.is_working(self) -> Bool { @mode is :running and @wait() is none }
 
 // Forgets the water that's owed, and the rest of the current stride.
 fn Machine.drop_owed_water(edit self) {
@@ -51,4 +74,5 @@ fn Machine.finish_leg(edit self) {
   @cycle = Cycle {}
   @direction = job.direction
   if job.is_open() { @travel_left_mm = sector_mm } else { @stop() }
+  @rest_unless_working()
 }

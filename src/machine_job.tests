@@ -2,8 +2,8 @@ import ./arc { Arc }
 import ./field { sector_count }
 import ./job { PassMm }
 
-fn order_for(first: Sector, last: Sector, pass_mm: PassMm) -> Order {
-  Order { arc: Arc { first, last }, pass_mm }
+fn order_for(first: Sector, last: Sector, pass_mm: PassMm, max_wind_kmh: WindKmh? = none) -> Order {
+  Order { arc: Arc { first, last }, pass_mm, max_wind_kmh }
 }
 
 fn Machine.run_job(edit self, order: Order) {
@@ -79,4 +79,70 @@ test "once a job is done, a plain run gives the whole depth in one pass" {
   machine.run_job(order_for(0, 0, 5))
   machine.run_until_parked(:forward, 5)
   expect machine.ledger.meter_ml == 20 * 8960 and machine.seconds == 2800
+}
+
+fn Machine.expect_to_wait(edit self, reason: Wait, seconds: Int) {
+  (arm_then, meter_then) = (@arm, @ledger.meter_ml)
+  for _ in 0..seconds {
+    expect @wait() == reason and @mode == :running and not @is_open.has(true)
+    for number in 1..=tower_count { expect not @arm.tower(number).is_driving }
+    @tick()
+  }
+
+  expect @arm == arm_then and @ledger.meter_ml == meter_then
+}
+
+test "a job waits while the wind is over its limit, but not on the way to its arc" {
+  var machine = machine_with("1/0-27=10")
+  machine.set_wind(21)
+  machine.begin_job(order_for(1, 1, 10, 20))
+  machine.run_for(700)
+  expect machine.arm.tower_bearing(tower_count) == 5000
+  machine.expect_to_wait(:wind, 50)
+
+  machine.set_wind(20)
+  machine.run_for(703)
+  machine.set_wind(21)
+  machine.expect_to_wait(:wind, 50)
+
+  // What the lesser wind takes isn't made up.
+  machine.set_wind(20)
+  machine.run_for(697)
+  expect machine.mode == :stopped and machine.ledger.meter_ml == 10 * 784 * 8960
+  expect machine.ledger.wind_ml == 784 * 8960
+}
+
+test "no wind holds up a job without a limit, or a plain run after a job with one" {
+  var machine = machine_with("0/0=5")
+  machine.set_wind(100)
+  machine.run_job(order_for(0, 0, 5))
+  machine.set_wind(0)
+  machine.run_job(order_for(0, 0, 5, 0))
+  machine.set_wind(100)
+  machine.run_until_parked(:forward, 5)
+  expect machine.seconds == 2100
+}
+
+test "a pass waits at a sector's edge until each patch there has room for its whole share" {
+  // The first pass leaves 20 mm in sector 0, and 10 mm take 80 quarters of an hour to dry.
+  var machine = machine_with("0/{each(0, 26)}=40")
+  machine.begin_job(order_for(0, 1, 20))
+  machine.run_for(2800 + 700 + 700)
+  expect machine.arm.tower_bearing(tower_count) == 5000 and machine.direction == :backward
+
+  // This wind would take half of the share, but it may not last.
+  machine.set_wind(100)
+  machine.expect_to_wait(:ground, 80 * 900 - 4200)
+  machine.set_wind(0)
+  machine.run_for(2800)
+  expect machine.mode == :stopped and machine.ledger.runoff_ml == 0
+}
+
+test "ground that a plain run has soaked holds up a job only if it has a share there" {
+  var machine = machine_with("0/0=100")
+  machine.run_until_parked(:forward, 5)
+  (blocks, wait) = each<(Str, Wait?)>(("0/0=1", :ground), ("0/1=30", none), ("0/0-1=x,30", none))
+  machine.load_map(machine_with(blocks).map)
+  machine.begin_job(order_for(0, 0, 30))
+  expect machine.wait() == wait
 }

@@ -22,9 +22,9 @@ fn nearest_tenth(numerator: Int, denominator: Int) -> Tenths {
 
 fn depth_mm(ml: Int, ring: Ring) -> Tenths { nearest_tenth(ml, field.ml_per_mm(ring)) }
 
-// A machine that isn't running spends no time on anything.
+// A machine that's stopped or waiting spends no time on anything.
 fn percent_of_cycle(machine: Machine, seconds: Int) -> Tenths {
-  if machine.mode is :running { nearest_tenth(100 * seconds, machine.cycle_seconds()) } else { 0 }
+  if machine.is_working() { nearest_tenth(100 * seconds, machine.cycle_seconds()) } else { 0 }
 }
 
 fn on_or_off(is_on: Bool) -> Str {

@@ -107,11 +107,17 @@ fn parse_skip(arguments: [Str]) -> Command? {
 }
 
 fn parse_job(arguments: [Str]) -> Command? {
-  [first, last, pass_mm] = arguments else return none
+  [first, last, pass_mm, ..] = arguments else return none
+  max_wind_kmh: WindKmh? = match arguments[3..] {
+    [] => none
+    [kmh] => try WindKmh.of(try kmh.parse_digits(10))
+    else => return none
+  }
+
   arc = Arc {
     first: try Sector.of(try first.parse_digits(10)),
     last: try Sector.of(try last.parse_digits(10)),
   }
 
-  :change(:job(Order { arc, pass_mm: try PassMm.of(try pass_mm.parse_digits(10)) }))
+  :change(:job(Order { arc, pass_mm: try PassMm.of(try pass_mm.parse_digits(10)), max_wind_kmh }))
 }

@@ -16,6 +16,12 @@ test "each command is read with its arguments, up to their limits" {
     == :change(:job(Order { arc: Arc { first: 71, last: 0 }, pass_mm: 30 }))
 }
 
+test "a job may have a limit on the wind" {
+  kmh = each(0, 100)
+  order = Order { arc: Arc { first: 2, last: 3 }, pass_mm: 25, max_wind_kmh: kmh }
+  expect parse("job 2 3 25 {kmh}") == :change(:job(order))
+}
+
 test "an argument that's out of range, missing or left over is refused" {
   text = each(
     "sector 72",
@@ -43,6 +49,9 @@ test "an argument that's out of range, missing or left over is refused" {
     "job 0 71 0",
     "job 0 71 31",
     "job 0 71",
+    "job 0 71 25 101",
+    "job 0 71 25 x",
+    "job 0 71 25 20 1",
   )
   expect parse(text) fails :bad_arguments
 }
