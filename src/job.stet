@@ -12,7 +12,7 @@ pub type PassMm = Int where 1 <= it <= 30
 // What the caller asked for.
 pub data Order { arc: Arc, pass_mm: PassMm, max_wind_kmh: WindKmh? = none }
 
-pub type Stage = positioning | crossing | done
+pub type Stage = positioning | crossing | done | cancelled
 
 pub type Job {
   pub readonly order: Order,
@@ -66,4 +66,10 @@ pub fn Job.finish_leg(edit self) {
   } else {
     @stage = :done
   }
+}
+
+pub fn Job.cancel(edit self) {
+  proved require @is_open()
+
+  @stage = :cancelled
 }

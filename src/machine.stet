@@ -32,7 +32,7 @@ pub type Degrees = Int where 1 <= it <= 36_000
 pub type Fault = out_of_line(TowerNumber) | end_tower_stuck
 
 pub type Mode = stopped | running | faulted(Fault)
-pub type Refusal = needs_repair | no_fault | job_open | nothing_to_water
+pub type Refusal = needs_repair | no_fault | job_open | no_job | nothing_to_water
 
 // How much of the current cycle is done, and which way the end tower last moved in it.
 data Cycle { seconds: Size = 0, moved_mm: Int = 0, heading: Direction = :forward }
@@ -200,7 +200,7 @@ pub fn Machine.start(edit self, direction: Direction, degrees: Degrees?) fails R
   @travel_left_mm = degrees.map(it => it * 1000 * tower_count)
 }
 
-// This doesn't clear a fault.
+// This doesn't clear a fault. An open job is paused whenever the machine isn't running.
 pub fn Machine.stop(edit self) {
   claim @mode == if old @mode is :running { :stopped } else { old @mode }
 

@@ -14,7 +14,7 @@ fn Machine.dose_mm(self, patch: Patch) -> DepthMm {
   match job.stage {
     :positioning => 0
     :crossing => job.share_mm(depth_mm)
-    :done => depth_mm
+    :done | :cancelled => depth_mm
   }
 }
 
@@ -58,6 +58,21 @@ pub fn Machine.begin_job(edit self, order: Order) fails Refusal {
   @direction = approach.walk.direction
   @travel_left_mm = approach.walk.distance_mm
   if @has_reached_arc() { @finish_leg() }
+}
+
+pub fn Machine.resume_job(edit self) fails Refusal {
+  if @mode is :faulted(_) { fail :needs_repair }
+  if not @has_open_job() { fail :no_job }
+  @mode = :running
+}
+
+// This doesn't clear a fault.
+pub fn Machine.cancel_job(edit self) fails Refusal {
+  if not @has_open_job() { fail :no_job }
+  @stop()
+  @drop_owed_water()
+  edit job = @job else panic("a job is open")
+  job.cancel()
 }
 
 // The walk is dry, so its last stride has no pulses to wait for.

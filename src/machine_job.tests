@@ -146,3 +146,57 @@ test "ground that a plain run has soaked holds up a job only if it has a share t
   machine.begin_job(order_for(0, 0, 30))
   expect machine.wait() == wait
 }
+
+test "stopping and resuming a job every second doesn't change its water" {
+  var steady = machine_with("1/0-27=7 1/5=x 2/6=x"), jerky = copy steady
+  steady.run_job(order_for(1, 1, 4))
+  jerky.begin_job(order_for(1, 1, 4))
+  while jerky.has_open_job() {
+    jerky.stop()
+    jerky.resume_job()
+    jerky.tick()
+  }
+
+  expect jerky.ledger == steady.ledger
+}
+
+test "a fault at either edge of the arc pauses a job until it's repaired and resumed" {
+  var machine = machine_with("1/0-27=10")
+  machine.set_mud_hole(tower_count, each(1, 2), 0)
+  machine.run_job(order_for(1, 1, 10))
+  expect machine.mode == :faulted(:end_tower_stuck)
+  expect machine.resume_job() fails :needs_repair
+
+  machine.repair()
+  machine.run_for(100)
+  expect machine.mode == :stopped and machine.has_open_job()
+
+  machine.resume_job()
+  machine.run_for(1400)
+  expect machine.job?.stage == :done and machine.ledger.meter_ml == 10 * 784 * 8960
+}
+
+test "a resume changes nothing unless the job is paused" {
+  var machine = machine_with("1/0-27=10")
+  machine.begin_job(order_for(1, 1, 10, 5))
+  machine.run_for(each(3, 703))
+  machine.set_wind(each(0, 6))
+  before = machine
+  machine.resume_job()
+  expect machine == before
+}
+
+test "a cancel drops what's owed and the rest of the stride, so the next run gives just its own" {
+  // Tower 1 bogs down just short of sector 1, and the end tower goes on into it.
+  var machine = machine_with("0/0=5 1/0=10")
+  machine.begin_job(order_for(0, 1, 30))
+  machine.run_for(680)
+  machine.set_mud_hole(1, 0, 0)
+  machine.run_for(each(60..70))
+  machine.cancel_job()
+  expect machine.mode == :stopped and machine.job?.stage == :cancelled
+
+  machine.set_mud_hole(1, 0, 100)
+  machine.run_until_parked(:forward, 1)
+  expect machine.ledger.applied_ml(Patch { sector: 1, ring: 0 }) == 2 * 8960
+}

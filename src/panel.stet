@@ -119,5 +119,7 @@ pub fn apply(edit machine: Machine, change: Change) fails Refusal {
     :mud(tower, sector, grip) => machine.set_mud_hole(tower, sector, grip)
     :skip(seconds) => machine.run_for(seconds)
     :job(order) => machine.begin_job(order)
+    :resume => machine.resume_job()
+    :cancel => machine.cancel_job()
   }
 }

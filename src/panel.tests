@@ -5,13 +5,17 @@ import ./prescription { Prescription, Wanted }
 import ./request
 import ./wind { WindKmh }
 
+fn change_from(text: Str) -> Change {
+  received = request.read("1 {text}") else panic("that's a request")
+  :change(change) = (received.command() catch _ { panic("{text} is malformed") })
+    else panic("{text} isn't a change")
+  change
+}
+
 fn machine_after(commands: [Str]) -> Machine {
   var machine = Machine()
   for text in commands {
-    received = request.read("1 {text}") else panic("that's a request")
-    :change(change) = (received.command() catch _ { panic("{text} is malformed") })
-      else panic("{text} isn't a change")
-    apply(edit machine, change) catch _ { panic("{text} was refused") }
+    apply(edit machine, change_from(text)) catch _ { panic("{text} was refused") }
   }
 
   machine
@@ -61,6 +65,46 @@ test "shares and speeds are rounded to the nearest tenth" {
     "share_percent 100.0 66.7 33.3{" 0.0".repeat(25)}",
     "valve{" off".repeat(28)}",
   ]
+}
+
+// Returns the answers to `job` on a dry arc, `job` on a wet one, `start`, `map`, `resume` and
+// `cancel`, each of which is tried after the same commands.
+fn answers_after(commands: Str) -> Text {
+  before = machine_after(["map 0/0=5"] + commands.split(',').list())
+  tried = ["job 5 5 5", "job 0 0 5", "start forward", "map 1/0=1", "resume", "cancel"]
+  var answers = List<Text>()
+  for text in tried {
+    var machine = copy before
+    answer: Text = {
+      apply(edit machine, change_from(text))
+      "ok"
+    } catch reason {
+      expect machine == before
+      reason.name
+    }
+
+    answers.push(answer)
+  }
+
+  answers.join(" ")
+}
+
+test "a change gets the first refusal that applies, which changes nothing" {
+  fault = "mud 7 0 0,skip 1"
+  for commands in ["stop", "start forward", "job 0 0 5,skip 700", "job 0 0 5,cancel"] {
+    expect answers_after(commands) == "nothing_to_water ok ok ok no_job no_job"
+  }
+
+  for commands in ["job 0 0 5", "job 0 0 5,stop", "job 0 0 5,{fault},repair"] {
+    expect answers_after(commands) == "job_open job_open job_open job_open ok ok"
+  }
+
+  expect answers_after("job 0 0 5,{fault}")
+    == "needs_repair needs_repair needs_repair job_open needs_repair ok"
+  for commands in ["start forward,{fault}", "job 0 0 5,{fault},cancel"] {
+    expect answers_after(commands)
+      == "needs_repair needs_repair needs_repair ok needs_repair no_job"
+  }
 }
 
 // The arm stays close to north in these runs, so the maps and the mud are put there.

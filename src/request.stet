@@ -24,6 +24,8 @@ pub type Change =
   | mud(TowerNumber, Sector, Grip)
   | skip(Skip)
   | job(Order)
+  | resume
+  | cancel
 
 pub type Command = poll(Poll) | change(Change)
 
@@ -55,6 +57,8 @@ pub fn Request.command(self) -> Command fails Malformed {
     "mud" => parse_mud(arguments)
     "skip" => parse_skip(arguments)
     "job" => parse_job(arguments)
+    "resume" => parse_plain(arguments, :change(:resume))
+    "cancel" => parse_plain(arguments, :change(:cancel))
     else => fail :unknown_command
   }
 
