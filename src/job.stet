@@ -12,12 +12,16 @@ pub type PassMm = Int where 1 <= it <= 30
 // What the caller asked for.
 pub data Order { arc: Arc, pass_mm: PassMm, max_wind_kmh: WindKmh? = none }
 
-pub type Stage = positioning | crossing | done | cancelled
+// The machine's clock and totals. A job's own liters are the difference between two of these.
+pub data Reading { seconds: Int, meter_ml: Int, map_ml: Int, wind_ml: Int }
+
+pub type Stage = positioning | crossing | done(Reading) | cancelled(Reading)
 
 pub type Job {
   pub readonly order: Order,
   pub readonly passes: Int,
   pub readonly planned_ml: Int,
+  pub readonly began: Reading,
   pub readonly stage: Stage = :positioning,
   pub readonly pass: Int = 1,
   pub readonly direction: Direction,  // of this pass
@@ -26,7 +30,7 @@ pub type Job {
   claim 1 <= @pass <= @passes and 0 <= @crossed < @order.arc.size()
 
 // Returns none if no patch of the arc wants water.
-pub fn plan(order: Order, map: Prescription, first_pass: Direction) -> Job? {
+pub fn plan(order: Order, map: Prescription, first_pass: Direction, now: Reading) -> Job? {
   var deepest_mm = 0, planned_ml = 0
   for sector in 0..sector_count {
     if not order.arc.has(sector) { continue }
@@ -38,10 +42,18 @@ pub fn plan(order: Order, map: Prescription, first_pass: Direction) -> Job? {
   }
 
   if deepest_mm == 0 { return none }
-  Job { order, passes: deepest_mm.ceil_div(order.pass_mm), planned_ml, direction: first_pass }
+  passes = deepest_mm.ceil_div(order.pass_mm)
+  Job { order, passes, planned_ml, began: now, direction: first_pass }
 }
 
 pub fn Job.is_open(self) -> Bool { @stage is :positioning | :crossing }
+
+pub fn Job.ended(self) -> Reading? {
+  match @stage {
+    :positioning | :crossing => none
+    :done(reading) | :cancelled(reading) => reading
+  }
+}
 
 // The sector that this pass is in, or is about to begin.
 pub fn Job.sector(self) -> Sector { @order.arc.sector_after(@crossed, @direction) }
@@ -52,7 +64,7 @@ pub fn Job.share_mm(self, depth_mm: DepthMm) -> DepthMm {
 }
 
 // Goes on to the next leg, if there is one.
-pub fn Job.finish_leg(edit self) {
+pub fn Job.finish_leg(edit self, now: Reading) {
   proved require @is_open()
 
   if @stage == :positioning {
@@ -64,12 +76,12 @@ pub fn Job.finish_leg(edit self) {
     @pass += 1
     @crossed = 0
   } else {
-    @stage = :done
+    @stage = :done(now)
   }
 }
 
-pub fn Job.cancel(edit self) {
+pub fn Job.cancel(edit self, now: Reading) {
   proved require @is_open()
 
-  @stage = :cancelled
+  @stage = :cancelled(now)
 }

@@ -1,8 +1,10 @@
 import ./map_text
 
+const unused = Reading { seconds: 0, meter_ml: 0, map_ml: 0, wind_ml: 0 }
+
 fn plan_for(blocks: Str, arc: Arc, pass_mm: PassMm, first_pass: Direction = :forward) -> Job? {
   map = map_text.parse(blocks.words().list()) else panic("the map is malformed")
-  plan(Order { arc, pass_mm }, map, first_pass)
+  plan(Order { arc, pass_mm }, map, first_pass, unused)
 }
 
 // The job as it is at the start of each sector of each pass.
@@ -11,7 +13,7 @@ fn legs(take planned: Job?) -> List<Job> {
   var all = List<Job>()
   while job.is_open() {
     if job.stage == :crossing { all.push(job) }
-    job.finish_leg()
+    job.finish_leg(unused)
   }
 
   all

@@ -16,7 +16,7 @@ import ./field {
   Direction, Patch, Ring, Sector, TowerNumber, ml_per_mm, ring_count, sector_mm, tower_count,
 }
 import ./ground { Grip, Ground, full_grip }
-import ./job as jobs { Job, Order }
+import ./job as jobs { Job, Order, Reading }
 import ./ledger { Ledger }
 import ./prescription { DepthMm, Prescription }
 import ./wind { Wind, WindKmh }

@@ -7,6 +7,15 @@ pub type Wait = wind | ground
 
 fn Machine.has_open_job(self) -> Bool { @job is some(job) and job.is_open() }
 
+pub fn Machine.reading(self) -> Reading {
+  Reading {
+    seconds: @seconds,
+    meter_ml: @ledger.meter_ml,
+    map_ml: @ledger.map_ml(),
+    wind_ml: @ledger.wind_ml,
+  }
+}
+
 // The depth that the arm gives a patch as it crosses it now.
 fn Machine.dose_mm(self, patch: Patch) -> DepthMm {
   depth_mm = @map.wanted(patch).mm()
@@ -14,7 +23,7 @@ fn Machine.dose_mm(self, patch: Patch) -> DepthMm {
   match job.stage {
     :positioning => 0
     :crossing => job.share_mm(depth_mm)
-    :done | :cancelled => depth_mm
+    :done(_) | :cancelled(_) => depth_mm
   }
 }
 
@@ -50,7 +59,7 @@ pub fn Machine.begin_job(edit self, order: Order) fails Refusal {
   if @mode is :faulted(_) { fail :needs_repair }
   if @has_open_job() { fail :job_open }
   approach = order.arc.approach(@arm.tower(tower_count).position_mm)
-  planned = jobs.plan(order, @map, approach.first_pass) else fail :nothing_to_water
+  planned = jobs.plan(order, @map, approach.first_pass, @reading()) else fail :nothing_to_water
 
   @drop_owed_water()
   @job = planned
@@ -71,8 +80,9 @@ pub fn Machine.cancel_job(edit self) fails Refusal {
   if not @has_open_job() { fail :no_job }
   @stop()
   @drop_owed_water()
+  now = @reading()
   edit job = @job else panic("a job is open")
-  job.cancel()
+  job.cancel(now)
 }
 
 // The walk is dry, so its last stride has no pulses to wait for.
@@ -84,8 +94,9 @@ fn Machine.has_reached_arc(self) -> Bool {
 fn Machine.finish_leg(edit self) {
   proved require @has_open_job()
 
+  now = @reading()
   edit job = @job else panic("a job is open")
-  job.finish_leg()
+  job.finish_leg(now)
   @cycle = Cycle {}
   @direction = job.direction
   if job.is_open() { @travel_left_mm = sector_mm } else { @stop() }

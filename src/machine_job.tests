@@ -173,7 +173,7 @@ test "a fault at either edge of the arc pauses a job until it's repaired and res
 
   machine.resume_job()
   machine.run_for(1400)
-  expect machine.job?.stage == :done and machine.ledger.meter_ml == 10 * 784 * 8960
+  expect machine.job?.stage is some(:done(_)) and machine.ledger.meter_ml == 10 * 784 * 8960
 }
 
 test "a resume changes nothing unless the job is paused" {
@@ -194,7 +194,7 @@ test "a cancel drops what's owed and the rest of the stride, so the next run giv
   machine.set_mud_hole(1, 0, 0)
   machine.run_for(each(60..70))
   machine.cancel_job()
-  expect machine.mode == :stopped and machine.job?.stage == :cancelled
+  expect machine.mode == :stopped and machine.job?.stage is some(:cancelled(_))
 
   machine.set_mud_hole(1, 0, 100)
   machine.run_until_parked(:forward, 1)

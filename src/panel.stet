@@ -2,6 +2,7 @@
 
 import ./field { Patch, Ring, Sector, TowerNumber, millidegrees_per_turn, ring_count, tower_count }
 import ./ground { full_grip }
+import ./job { Job }
 import ./machine { Machine, Mode, Refusal, stride_seconds }
 import ./map_text
 import ./request { Change, Poll }
@@ -100,12 +101,42 @@ fn sector_lines(machine: Machine, sector: Sector) -> List<Text> {
   ]
 }
 
+fn job_state(machine: Machine, job: Job) -> Str {
+  match job.stage {
+    :done(_) => "done"
+    :cancelled(_) => "cancelled"
+    :positioning | :crossing if machine.mode is not :running => "paused"
+    :positioning => "positioning"
+    :crossing => match machine.wait() {
+      some(:wind) => "waiting_wind"
+      some(:ground) => "waiting_ground"
+      none => "watering"
+    }
+  }
+}
+
+fn progress_lines(machine: Machine) -> List<Text> {
+  job = machine.job else return ["state none"]
+  latest = job.ended() else machine.reading()
+  [
+    "state {job_state(machine, job)}",
+    "pass {job.pass} of {job.passes}",
+    "began {job.began.seconds}",
+    if job.is_open() { "ended none" } else { "ended {latest.seconds}" },
+    "planned_l {liters(job.planned_ml)}",
+    "meter_l {liters(latest.meter_ml - job.began.meter_ml)}",
+    "map_l {liters(latest.map_ml - job.began.map_ml)}",
+    "wind_l {liters(latest.wind_ml - job.began.wind_ml)}",
+  ]
+}
+
 pub fn show(machine: Machine, poll: Poll) -> List<Text> {
   match poll {
     :status => status_lines(machine)
     :towers => List.filled_by(tower_count, index => tower_line(machine, index + 1))
     :sprinklers => sprinkler_lines(machine)
     :sector(sector) => sector_lines(machine, sector)
+    :progress => progress_lines(machine)
   }
 }
 

@@ -52,6 +52,14 @@ test "any tower that has lost grip is listed as in mud" {
   expect show(machine_after(["mud {tower} 0 99"]), :status).has("mud {tower}")
 }
 
+test "a job that's waiting shows no speed and no shares" {
+  machine = machine_after(["map 0/0-27=10", "job 0 0 5 0", "skip 3", "wind 1"])
+  expect show(machine, :status).has("mode running")
+  expect show(machine, :status).has("speed_percent 0.0")
+  expect show(machine, :sprinklers)[1..]
+    == ["share_percent{" 0.0".repeat(28)}", "valve{" off".repeat(28)}"]
+}
+
 test "a stuck end tower shows as a fault of its own" {
   machine = machine_after(["mud 7 0 0", "start forward", "skip 1"])
   expect show(machine, :status).has("mode faulted stuck 7")
@@ -65,6 +73,38 @@ test "shares and speeds are rounded to the nearest tenth" {
     "share_percent 100.0 66.7 33.3{" 0.0".repeat(25)}",
     "valve{" off".repeat(28)}",
   ]
+}
+
+test "progress has only a job's own liters, and stays as it ended" {
+  // A plain run comes first. The job has 700 s to walk, and then two passes of 700 s.
+  before = ["map 0-2/0=10", "wind 50", "start forward 5", "skip 2000", "wind 20", "job 2 2 5"]
+  after = ["wind 40", "map 0-71/0=3", "start forward", "skip 500"]
+  expect show(machine_after(before + ["skip 3000"] + after), :progress) == [
+    "state done",
+    "pass 2 of 2",
+    "began 2000",
+    "ended 4100",
+    "planned_l 89.600",
+    "meter_l 89.600",
+    "map_l 80.640",
+    "wind_l 8.960",
+  ]
+}
+
+fn state_after(commands: Str) -> Text {
+  machine = machine_after(["map 0/0=60"] + commands.split(',').list())
+  show(machine, :progress)[..2].join(", ")
+}
+
+test state_after {
+  "job 70 0 30 5,wind 6"               => "state positioning, pass 1 of 2"
+  "job 70 0 30 5,stop"                 => "state paused, pass 1 of 2"
+  "job 70 0 30 5,cancel"               => "state cancelled, pass 1 of 2"
+  "job 0 0 30 5"                       => "state watering, pass 1 of 2"
+  "job 0 0 30 5,skip 4200"             => "state waiting_ground, pass 2 of 2"
+  "job 0 0 30 5,skip 4200,wind 6"      => "state waiting_wind, pass 2 of 2"
+  "job 0 0 30 5,skip 4200,wind 6,stop" => "state paused, pass 2 of 2"
+  "job 0 0 30 5,skip 4200,cancel"      => "state cancelled, pass 2 of 2"
 }
 
 // Returns the answers to `job` on a dry arc, `job` on a wet one, `start`, `map`, `resume` and

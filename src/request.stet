@@ -13,7 +13,7 @@ pub const max_skip = 86_400
 
 pub type Skip = Int where 0 <= it <= max_skip
 
-pub type Poll = status | towers | sprinklers | sector(Sector)
+pub type Poll = status | towers | sprinklers | sector(Sector) | progress
 
 pub type Change =
   | map(Prescription)
@@ -49,6 +49,7 @@ pub fn Request.command(self) -> Command fails Malformed {
     "towers" => parse_plain(arguments, :poll(:towers))
     "sprinklers" => parse_plain(arguments, :poll(:sprinklers))
     "sector" => parse_sector(arguments)
+    "progress" => parse_plain(arguments, :poll(:progress))
     "map" => parse_map(arguments)
     "start" => parse_start(arguments)
     "stop" => parse_plain(arguments, :change(:stop))

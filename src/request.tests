@@ -53,6 +53,7 @@ test "an argument that's out of range, missing or left over is refused" {
     "job 0 71 25 x",
     "job 0 71 25 20 1",
     "resume 1",
+    "progress 1",
     "cancel now",
   )
   expect parse(text) fails :bad_arguments

@@ -16,6 +16,17 @@ test "a caller on another machine has to pad its polls, and 400 bytes is enough"
   expect station.hear(poll.pad_end(400), now).starts_with("ok ")
 }
 
+test "a job's progress has to be padded too, and 400 bytes is enough" {
+  now = Clock.monotonic()
+  var station = Station(0, now)
+  for text in ["1 map 0-71/0-27=100", "2 job 0 71 1"] {
+    expect station.hear(text, now).starts_with("ok ")
+  }
+
+  expect station.hear("3 progress", now) == "error 3 needs_padding\n"
+  expect station.hear("3 progress".pad_end(400), now).starts_with("ok ")
+}
+
 test "a poll from another machine is answered if it's a third of its reply's size" {
   now = Clock.monotonic()
   var station = Station(0, now)
