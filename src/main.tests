@@ -166,6 +166,149 @@ test "a fault lasts until it's repaired" {
   })
 }
 
+// Numbers Ann's changes.
+type Grower { number: Int = 0 }
+
+fn Grower.change(edit self, commands: [Str]) {
+  for command in commands {
+    @number += 1
+    expect send("ann", "{@number} {command}") == "ok {@number}\n"
+  }
+}
+
+fn Grower.expect_refusal(edit self, reason: Str, commands: [Str]) {
+  for command in commands {
+    @number += 1
+    expect send("ann", "{@number} {command}") == "error {@number} {reason}\n"
+  }
+}
+
+fn expect_lines(command: Str, lines: [Str]) {
+  reply = send("ann", "0 {command}")
+  for line in lines { expect reply.lines().has(line) }
+}
+
+fn Grower.ask_too_early(edit self) {
+  expect send("ann", "0 progress") == "ok 0\nstate none\n"
+  @expect_refusal("nothing_to_water", ["job 0 71 25"])
+  @expect_refusal("no_job", ["resume", "cancel"])
+  @expect_refusal("bad_arguments", ["job 0 72 25", "job 0 71 31", "job 0 71 0", "job 0 71"])
+}
+
+fn Grower.begin_a_job(edit self) {
+  @change(["map 0-71/0-27=50 3/8-11=x", "job 2 3 25 20"])
+  expect send("ann", "{@number} job 2 3 25 20") == "ok {@number}\n"
+  @change(["skip 700"])
+  expect_lines("progress", ["state positioning", "pass 1 of 2", "began 0", "ended none"])
+  expect_lines("progress", ["planned_l 666624.000", "meter_l 0.000"])
+  expect status("bearing") == "5.000"
+  @expect_refusal("job_open", ["start forward", "map 0/0=1", "job 0 71 25"])
+}
+
+fn Grower.meet_wind_and_mud(edit self) {
+  @change(["skip 2000"])
+  expect send("ann", "0 progress") == """
+    ok 0
+    state watering
+    pass 1 of 2
+    began 0
+    ended none
+    planned_l 666624.000
+    meter_l 65228.800
+    map_l 65228.800
+    wind_l 0.000
+
+    """
+  expect status("speed_percent") == "20.0"
+
+  bearing = status("bearing")
+  @change(["wind 21", "skip 3600"])
+  expect_lines("progress", ["state waiting_wind", "meter_l 65228.800"])
+  expect_lines("status", ["mode running", "bearing {bearing}", "meter_l 65228.800"])
+
+  @change(["wind 0", "mud 5 3 0", "skip 10000"])
+  expect status("mode") == "faulted out_of_line 5" and poll("progress", "state") == "paused"
+  @expect_refusal("needs_repair", ["resume"])
+}
+
+fn Grower.see_it_through(edit self) {
+  @change(["repair", "skip 100"])
+  expect poll("progress", "state") == "paused"
+  @change(["resume", "skip 20000"])
+  expect_lines("progress", ["state waiting_ground", "pass 2 of 2", "meter_l 333312.000"])
+  expect status("bearing") == "20.000"
+
+  @change(["skip 86400", "skip 86400"])
+  expect_lines("progress", ["state done", "pass 2 of 2", "meter_l 666624.000", "map_l 666624.000"])
+  expect_lines("status", ["mode stopped", "bearing 10.000", "runoff_l 0.000"])
+  expect poll("sector 2", "applied_mm") == "50.0{" 50.0".repeat(27)}"
+  expect poll("sector 3", "applied_mm") == "{"50.0 ".repeat(8)}0.0 0.0 0.0 0.0{" 50.0".repeat(16)}"
+  expect poll("sector 3", "applied_l").words().list()[8..12].all(liters => liters == "0.000")
+  for sector in [1, 4] {
+    expect_lines("sector {sector}", ["applied_l{" 0.000".repeat(28)}"])
+  }
+}
+
+fn Grower.water_across_north(edit self) {
+  @change(["map 0-71/0-27=7 71/0=1", "wind 20", "job 70 0 3 20", "skip 3000"])
+  expect_lines("progress", ["state watering", "pass 2 of 3", "began 209200"])
+  expect status("direction") == "forward"
+  expect poll("sector 71", "applied_mm") == "0.9{" 2.7".repeat(27)}"
+  expect poll("sector 71", "wanted_mm") == "1{" 7".repeat(27)}"
+
+  @change(["skip 5000"])
+  expect_lines("progress", ["state done", "planned_l 147463.680", "meter_l 147463.680"])
+  expect_lines("progress", ["map_l 132717.312", "wind_l 14746.368"])
+  expect status("bearing") == "350.000"
+}
+
+fn Grower.water_the_whole_circle(edit self) {
+  @change(["wind 0", "map 0-71/0-27=50", "job 70 69 25"])
+  for _ in 0..8 { @change(["skip 86400"]) }
+  expect_lines("progress", ["state done", "pass 2 of 2"])
+  expect_lines("progress", ["meter_l 25288704.000", "map_l 25288704.000"])
+  expect_lines("status", ["direction forward", "bearing 350.000", "runoff_l 0.000"])
+}
+
+fn Grower.cancel_a_job(edit self) {
+  @change(["job 70 69 25", "skip 3000", "stop"])
+  expect poll("progress", "state") == "paused"
+  @change(["cancel"])
+  expect_lines("progress", ["state cancelled", "pass 1 of 2", "began 908400", "ended 911400"])
+  @expect_refusal("no_job", ["resume"])
+
+  (report, meter_ml) = (send("ann", "0 progress"), to_ml(status("meter_l")))
+  @change(["start forward 5", "skip 7000"])
+  expect to_ml(status("meter_l")) > meter_ml and send("ann", "0 progress") == report
+}
+
+test "a grower's jobs, one after another on the same field" {
+  set_time_limit(120s)
+  with_server("0", () => {
+    var grower = Grower {}
+    grower.ask_too_early()
+    grower.begin_a_job()
+    grower.meet_wind_and_mud()
+    grower.see_it_through()
+    grower.water_across_north()
+    grower.water_the_whole_circle()
+    grower.cancel_a_job()
+  })
+}
+
+test "of callers that ask for a job at once, one gets it, and its repeat doesn't begin another" {
+  with_server("0", () => {
+    expect send("ann", "1 map 0-71/0-27=5") == "ok 1\n"
+    for i in 0..3 { udp_connect_to("caller-{i}", 8090) }
+    replies = simulate(only: [], () => tasks.map_index(3, i => send("caller-{i}", "1 job 0 0 5")))
+    expect replies.sorted() == ["error 1 job_open\n", "error 1 job_open\n", "ok 1\n"]
+
+    expect send("ann", "2 cancel") == "ok 2\n"
+    for i, reply in replies { expect send("caller-{i}", "1 job 0 0 5") == reply }
+    expect poll("progress", "state") == "cancelled"
+  })
+}
+
 test "a change that comes twice is made once, and one that comes late isn't made" {
   with_server("0", () => {
     for _ in 0..2 { expect send("ann", "1 skip 10") == "ok 1\n" }
