@@ -200,3 +200,113 @@ test "a cancel drops what's owed and the rest of the stride, so the next run giv
   machine.run_until_parked(:forward, 1)
   expect machine.ledger.applied_ml(Patch { sector: 1, ring: 0 }) == 2 * 8960
 }
+
+// Follows a job from outside. The wind never takes all of a second's water, so a patch whose credit
+// has risen has had a second of its sprinkler.
+type Witness { machine: Machine, piped_ml: List<Int> = List.filled(field.patch_count, 0) }
+
+// The jobs here keep to the two sectors on each side of north.
+const near_north: [Sector; 4] = [70, 71, 0, 1]
+
+fn Witness.run_for(edit self, seconds: Int) {
+  for _ in 0..seconds {
+    if not @machine.is_working() {
+      (arm_then, meter_then) = (@machine.arm, @machine.ledger.meter_ml)
+      @machine.tick()
+      expect @machine.arm == arm_then and @machine.ledger.meter_ml == meter_then
+      continue
+    }
+
+    ledger_then = @machine.ledger
+    @machine.tick()
+    for sector in near_north {
+      for ring in 0..ring_count {
+        patch = Patch { sector, ring }
+        if @machine.ledger.applied_ml(patch) > ledger_then.applied_ml(patch) {
+          @piped_ml[patch.index()] += 64 * (2 * ring + 1)
+        }
+      }
+    }
+  }
+}
+
+fn Machine.get_going(edit self) {
+  if @mode is :faulted(_) { @repair() }
+  if @has_open_job() { @resume_job() }
+}
+
+type Near = Int where 0 <= it < 4
+type Trouble = pause | gust(WindKmh) | hole(TowerNumber, Near, Grip) | bog(TowerNumber)
+type Spell = Int where 0 <= it <= 1500
+type Troubles = List<(Spell, Trouble, Brief)> where it.size <= 12
+type Deep = Int where 1 <= it <= 45
+type Coarse = Int where 10 <= it <= 30
+
+test "whatever befalls a job, it gives its arc just its depths from the pipe, and none runs off" (
+  moves: Moves,
+  seed: u64,
+  deepest: Deep,
+  pass_mm: Coarse,
+  ends: (Near, Near),
+  troubles: Troubles,
+) {
+  set_time_limit(120s)
+  sectors = near_north[min(ends.0, ends.1)..max(ends.0, ends.1) + 1]
+  var witness = Witness { machine: dry_machine_after(moves) }
+  witness.machine.load_map(patchwork(seed, deepest))
+  witness.machine.begin_job(order_for(sectors[0], sectors[sectors.size - 1], pass_mm, 50))
+  for (spell, trouble, seconds) in troubles {
+    witness.run_for(spell)
+    edit machine = witness.machine
+    match trouble {
+      :pause => machine.stop()
+      :gust(kmh) => machine.set_wind(kmh)
+      :hole(tower, near, grip) => machine.set_mud_hole(tower, near_north[near], grip)
+      :bog(tower) => machine.set_mud_hole(tower, machine.arm.tower_sector(tower), 0)
+    }
+
+    witness.run_for(seconds)
+    witness.machine.get_going()
+  }
+
+  witness.machine.set_wind(min(witness.machine.wind.kmh, 50))
+  while witness.machine.has_open_job() {
+    expect witness.machine.seconds < 20 * 86_400
+    witness.machine.get_going()
+    witness.run_for(10)
+  }
+
+  for sector in near_north {
+    for ring in 0..ring_count {
+      patch = Patch { sector, ring }
+      depth = if sectors.has(sector) { witness.machine.map.wanted(patch).mm() } else { 0 }
+      expect witness.piped_ml[patch.index()] == depth * ml_per_mm(ring)
+    }
+  }
+
+  ledger = witness.machine.ledger
+  expect ledger.meter_ml == witness.piped_ml.sum() and ledger.runoff_ml == 0
+  expect witness.machine.job?.planned_ml == ledger.meter_ml
+}
+
+test "a fault or a stop in any of a sector's last seconds loses no water beside an exclusion" {
+  // The arm turns back at 5 degrees after 980 s, and ends at north.
+  var machine = machine_with("0/0-27=14 0/3=5 1/0-13=x 71/7-20=x")
+  machine.begin_job(order_for(0, 0, 7))
+  machine.run_for(each(0, 980) + each(965..985))
+  tower = each(1, 4, 7)
+  machine.set_mud_hole(tower, machine.arm.tower_sector(tower), 0)
+  if each(false, true) { machine.stop() }
+  for _ in 0..3000 {
+    machine.tick()
+    machine.get_going()
+  }
+
+  expect machine.job?.stage is some(:done(_))
+  for ring in 0..ring_count {
+    depth = if ring == 3 { 5 } else { 14 }
+    expect machine.ledger.applied_ml(Patch { sector: 0, ring }) == depth * ml_per_mm(ring)
+  }
+
+  expect machine.ledger.meter_ml == machine.job?.planned_ml
+}
