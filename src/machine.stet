@@ -67,14 +67,41 @@ pub type Machine {
   }
 
   // No command begins the cycle again, which would repeat its pulses, or changes what's owed,
-  // except that a map can cancel it.
-  claim every method except [run_for, tick, work, travel, advance_cycle] { @cycle == old @cycle }
-  claim every method except [run_for, tick, work, order_water, water, sprinkle, load_map] {
-    @backlog == old @backlog
-  }
+  // except that a map can cancel it, and that beginning or cancelling a job drops both.
+  claim every method except [
+    run_for,
+    tick,
+    work,
+    travel,
+    advance_cycle,
+    begin_passes,
+    begin_job,
+    cancel_job,
+    drop_owed_water,
+  ] { @cycle == old @cycle }
+  claim every method except [
+    run_for,
+    tick,
+    work,
+    order_water,
+    water,
+    sprinkle,
+    load_map,
+    begin_job,
+    cancel_job,
+    drop_owed_water,
+  ] { @backlog == old @backlog }
 
   // Once a stride has been taken, its water stays with the sector that it was taken in.
-  claim every method except [run_for, tick, advance_cycle] {
+  claim every method except [
+    run_for,
+    tick,
+    advance_cycle,
+    begin_passes,
+    begin_job,
+    cancel_job,
+    drop_owed_water,
+  ] {
     if old @cycle.moved_mm == 250 { @stride_sector() == (old self).stride_sector() }
   }
 
@@ -90,8 +117,10 @@ pub type Machine {
     }
   }
 
-  // Only a start sets it running, and only a repair clears a fault.
-  claim every method except [start] { old @mode is :running or @mode is not :running }
+  // Only a start, a new job or a resume sets it running, and only a repair clears a fault.
+  claim every method except [start, begin_job, resume_job] {
+    old @mode is :running or @mode is not :running
+  }
   claim every method except [repair] { old @mode is not :faulted(_) or @mode == old @mode }
 
   // While a tower is out of line, only a repair moves the arm, and no water passes the meter.
@@ -154,7 +183,9 @@ pub fn Machine.cycle_seconds(self) -> Int {
 
 // The sprinklers stay shut until the next second has checked them against the new map.
 pub fn Machine.load_map(edit self, take map: Prescription) fails Refusal {
-  claim @map == old map and @mode == old @mode
+  claim fails == (old self).has_open_job()
+  claim if fails { identical(self, old self) }
+  claim if succeeds { @map == old map and @mode == old @mode }
   claim every patch: Patch {
     spec is_kept = @map.wanted(patch) == (old @map).wanted(patch)
     @backlog.owed_seconds(patch) == if is_kept { (old @backlog).owed_seconds(patch) } else { 0 }
@@ -184,7 +215,7 @@ pub fn Machine.set_mud_hole(edit self, tower: TowerNumber, sector: Sector, grip:
 // Without `degrees`, it circles until it's stopped. The cycle carries on from where it was, since
 // beginning it again would give extra water for every start.
 pub fn Machine.start(edit self, direction: Direction, degrees: Degrees?) fails Refusal {
-  claim fails == (old @mode is :faulted(_))
+  claim fails == (old @mode is :faulted(_) or (old self).has_open_job())
   claim if fails { identical(self, old self) }
   claim if succeeds {
     @mode is :running and @direction == direction and match degrees {
@@ -386,7 +417,7 @@ fn Machine.advance_cycle(edit self) {
   claim @cycle == Cycle { ..old @cycle, seconds: old @cycle.seconds + 1 }
     or (@cycle == Cycle {} and old @cycle.moved_mm == 250 and every ring in 0..ring_count {
       spec patch = Patch { sector: (old self).stride_sector(), ring }
-      @map.wanted(patch).mm() <= old @cycle.seconds + 1
+      (old self).dose_mm(patch) <= old @cycle.seconds + 1
     })
 
   @cycle.seconds += 1
@@ -436,15 +467,17 @@ fn Machine.work(edit self) {
 fn Machine.tick(edit self) {
   // The water is off even in the second when a tower goes out of line.
   claim @arm.is_in_line() or @ledger == old @ledger
-  claim old @mode is :running or (@arm == old @arm and @ledger == old @ledger)
+  claim (old self).is_working() or (@arm == old @arm and @ledger == old @ledger)
 
-  // A running machine does each second's work once, and waters in no other way.
-  claim Machine.work.calls.size == if old @mode is :running { 1 } else { 0 }
+  // Unless it's waiting, a running machine does each second's work once. It waters in no other way,
+  // and drops no water.
+  claim Machine.work.calls.size == if (old self).is_working() { 1 } else { 0 }
   claim never uses Machine.order_water except [Machine.work]
   claim never uses Machine.sprinkle except [Machine.work]
+  claim never uses Machine.drop_owed_water
 
   // The cycle counts that second, so it isn't called for again.
-  claim if @mode is :running {
+  claim if (old self).is_working() and @mode is :running {
     @cycle.seconds == old @cycle.seconds + 1 or @cycle == Cycle {}
   }
 
@@ -455,7 +488,7 @@ fn Machine.tick(edit self) {
 
   if @is_finishing() { @arm.start_inner_motors() }
   @work()
-  if @has_reached_arc() { @finish_leg() } else if @mode is :running { @advance_cycle() }
+  if @has_reached_arc() { @begin_passes() } else if @mode is :running { @advance_cycle() }
 }
 
 pub fn Machine.run_for(edit self, seconds: Int) {

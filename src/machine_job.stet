@@ -18,6 +18,9 @@ pub fn Machine.reading(self) -> Reading {
 
 // The depth that the arm gives a patch as it crosses it now.
 fn Machine.dose_mm(self, patch: Patch) -> DepthMm {
+  claim result <= @map.wanted(patch).mm()
+  claim @has_open_job() or result == @map.wanted(patch).mm()
+
   depth_mm = @map.wanted(patch).mm()
   job = @job else return depth_mm
   match job.stage {
@@ -46,7 +49,11 @@ pub fn Machine.wait(self) -> Wait? {
   if is_at_edge and not @has_room_for_pass(job.sector()) { :ground } else { none }
 }
 
-pub fn Machine.is_working(self) -> Bool { @mode is :running and @wait() is none }
+pub fn Machine.is_working(self) -> Bool {
+  claim @has_open_job() or result == (@mode is :running)
+
+  @mode is :running and @wait() is none
+}
 
 // Forgets the water that's owed, and the rest of the current stride.
 fn Machine.drop_owed_water(edit self) {
@@ -66,7 +73,7 @@ pub fn Machine.begin_job(edit self, order: Order) fails Refusal {
   @mode = :running
   @direction = approach.walk.direction
   @travel_left_mm = approach.walk.distance_mm
-  if @has_reached_arc() { @finish_leg() }
+  if @has_reached_arc() { @begin_passes() }
 }
 
 pub fn Machine.resume_job(edit self) fails Refusal {
@@ -85,19 +92,24 @@ pub fn Machine.cancel_job(edit self) fails Refusal {
   job.cancel(now)
 }
 
-// The walk is dry, so its last stride has no pulses to wait for.
 fn Machine.has_reached_arc(self) -> Bool {
   @travel_left_mm == 0 and @job is some(job) and job.stage is :positioning
 }
 
-// Every leg ends on an edge, so the next one's strides fit its sector exactly.
+// The walk is dry, so the rest of its last stride is dropped. Strides then fit the sectors exactly.
+fn Machine.begin_passes(edit self) {
+  proved require @has_open_job()
+
+  @cycle = Cycle {}
+  @finish_leg()
+}
+
 fn Machine.finish_leg(edit self) {
   proved require @has_open_job()
 
   now = @reading()
   edit job = @job else panic("a job is open")
   job.finish_leg(now)
-  @cycle = Cycle {}
   @direction = job.direction
   if job.is_open() { @travel_left_mm = sector_mm } else { @stop() }
   @rest_unless_working()
