@@ -1,7 +1,7 @@
 // A job's plan, and how far through it the machine has got. The plan is a series of legs: the walk
 // to the arc, and then one for each sector of each pass.
 
-import ./arc { Arc }
+import ./arc { Arc, entry_mm, is_same_place }
 import ./field { Direction, Patch, Sector, ml_per_mm, ring_count, sector_count }
 import ./prescription { DepthMm, Prescription }
 import ./wind { WindKmh }
@@ -28,13 +28,43 @@ pub type Job {
   crossed: Int = 0,                   // sectors that this pass has finished
 }
   claim 1 <= @pass <= @passes and 0 <= @crossed < @order.arc.size()
+  claim if @stage is :positioning { @pass == 1 and @crossed == 0 }
+
+// What a job has to give a patch in all.
+pub spec fn arc_depth_mm(within: Arc, map: Prescription, patch: Patch) -> Int {
+  if within.has(patch.sector) { map.wanted(patch).mm() } else { 0 }
+}
 
 // Returns none if no patch of the arc wants water.
 pub fn plan(order: Order, map: Prescription, first_pass: Direction, now: Reading) -> Job? {
+  claim (result is none) == every patch: Patch { arc_depth_mm(order.arc, map, patch) == 0 }
+  claim if result is some(job) {
+    job.order == order
+      and job.stage is :positioning
+      and job.direction == first_pass
+      and every patch: Patch {
+        arc_depth_mm(order.arc, map, patch) <= job.passes * order.pass_mm
+      }
+  }
+
   var deepest_mm = 0, planned_ml = 0
   for sector in 0..sector_count {
+    invariant every patch: Patch {
+      if patch.sector < sector { arc_depth_mm(order.arc, map, patch) <= deepest_mm }
+    }
+
+    invariant deepest_mm == 0 or any patch: Patch { arc_depth_mm(order.arc, map, patch) > 0 }
+
     if not order.arc.has(sector) { continue }
     for ring in 0..ring_count {
+      invariant every patch: Patch {
+        if patch.sector < sector or (patch.sector == sector and patch.ring < ring) {
+          arc_depth_mm(order.arc, map, patch) <= deepest_mm
+        }
+      }
+
+      invariant deepest_mm == 0 or any patch: Patch { arc_depth_mm(order.arc, map, patch) > 0 }
+
       depth_mm = map.wanted(Patch { sector, ring }).mm()
       deepest_mm = max(deepest_mm, depth_mm)
       planned_ml += depth_mm * ml_per_mm(ring)
@@ -63,9 +93,52 @@ pub fn Job.share_mm(self, depth_mm: DepthMm) -> DepthMm {
   depth_mm / @passes + if @pass <= depth_mm % @passes { 1 } else { 0 }
 }
 
+// How many passes will have crossed a sector when this leg ends.
+pub spec fn Job.passes_over(self, sector: Sector) -> Int {
+  opaque
+
+  claim 0 <= result <= @passes
+
+  Arc { first, last } = @order.arc
+  place = (if @direction == :forward { sector - first } else { last - sector }).floor_mod(72)
+  if @stage is :positioning or not @order.arc.has(sector) {
+    0
+  } else if place <= @crossed {
+    @pass
+  } else {
+    @pass - 1
+  }
+}
+
+// Where the end tower will be when this leg ends.
+pub spec fn Job.leg_end_mm(self) -> Int {
+  entry_mm(@sector(), @direction)
+    + if @stage is :positioning { 0 } else { 35_000 * @direction.sign }
+}
+
 // Goes on to the next leg, if there is one.
 pub fn Job.finish_leg(edit self, now: Reading) {
   proved require @is_open()
+  claim @stage is :crossing | :done(_) and @order == old @order and @passes == old @passes
+
+  // The next leg begins where this one ended, and is one more pass over just its own sector.
+  claim if @stage is :crossing {
+    is_same_place(entry_mm(@sector(), @direction), (old self).leg_end_mm())
+  }
+
+  claim if @stage is :crossing {
+    @passes_over(@sector()) == @pass and every sector: Sector {
+      @passes_over(sector)
+        == (old self).passes_over(sector) + if sector == @sector() { 1 } else { 0 }
+    }
+  }
+
+  // It's done only when every pass has crossed all of the arc.
+  claim if @stage is :done(_) {
+    every sector: Sector {
+      (old self).passes_over(sector) == if @order.arc.has(sector) { @passes } else { 0 }
+    }
+  }
 
   if @stage == :positioning {
     @stage = :crossing

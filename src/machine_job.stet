@@ -63,6 +63,18 @@ fn Machine.drop_owed_water(edit self) {
 }
 
 pub fn Machine.begin_job(edit self, order: Order) fails Refusal {
+  claim if old @mode is :faulted(_) {
+    fails :needs_repair
+  } else if (old self).has_open_job() {
+    fails :job_open
+  } else if every patch: Patch { jobs.arc_depth_mm(order.arc, old @map, patch) == 0 } {
+    fails :nothing_to_water
+  } else {
+    succeeds and @mode is :running and @has_open_job() and @job?.order == order
+  }
+
+  claim if fails { identical(self, old self) }
+
   if @mode is :faulted(_) { fail :needs_repair }
   if @has_open_job() { fail :job_open }
   approach = order.arc.approach(@arm.tower(tower_count).position_mm)
@@ -77,6 +89,10 @@ pub fn Machine.begin_job(edit self, order: Order) fails Refusal {
 }
 
 pub fn Machine.resume_job(edit self) fails Refusal {
+  claim fails == (old @mode is :faulted(_) or not (old self).has_open_job())
+  claim if fails { identical(self, old self) }
+  claim if succeeds { identical(self, Machine { ..old self, mode: :running }) }
+
   if @mode is :faulted(_) { fail :needs_repair }
   if not @has_open_job() { fail :no_job }
   @mode = :running
@@ -84,6 +100,14 @@ pub fn Machine.resume_job(edit self) fails Refusal {
 
 // This doesn't clear a fault.
 pub fn Machine.cancel_job(edit self) fails Refusal {
+  claim succeeds == (old self).has_open_job()
+  claim if fails { identical(self, old self) }
+  claim if succeeds {
+    @job?.stage is some(:cancelled(_))
+      and @mode is not :running
+      and every patch: Patch { @backlog.owed_seconds(patch) == 0 }
+  }
+
   if not @has_open_job() { fail :no_job }
   @stop()
   @drop_owed_water()
