@@ -49,6 +49,8 @@ pub fn Ground.soak(edit self, patch: Patch, landed_ml: Int) -> Int {
 }
 
 pub fn Ground.dry_one_step(edit self) {
+  claim every patch: Patch { @held_ml(patch) <= (old self).held_ml(patch) }
+
   for sector in 0..sector_count {
     for ring in 0..ring_count {
       edit held_ml = @water_ml[Patch { sector, ring }.index()]

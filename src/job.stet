@@ -110,35 +110,46 @@ pub spec fn Job.passes_over(self, sector: Sector) -> Int {
   }
 }
 
+// The shares of a depth that the first few passes give.
+pub spec fn Job.shares_mm(self, depth_mm: Int, count: Int) -> Int {
+  opaque
+  count * (depth_mm / @passes) + min(count, depth_mm % @passes)
+}
+
+pub proof fn shares_add_up(job: Job, depth_mm: DepthMm, count: Int) {
+  require 0 <= count <= job.passes
+  claim job.shares_mm(depth_mm, 0) == 0 and job.shares_mm(depth_mm, job.passes) == depth_mm
+  claim job.shares_mm(depth_mm, count) <= depth_mm
+  claim job.shares_mm(depth_mm, job.pass)
+    == job.shares_mm(depth_mm, job.pass - 1) + job.share_mm(depth_mm)
+}
+
 // Where the end tower will be when this leg ends.
 pub spec fn Job.leg_end_mm(self) -> Int {
   entry_mm(@sector(), @direction)
     + if @stage is :positioning { 0 } else { 35_000 * @direction.sign }
 }
 
+// The next leg begins where the last one ended, and is one more pass over just its own sector. The
+// job is done only when every pass has crossed all of the arc.
+pub spec fn Job.is_a_leg_on_from(self, was: Job) -> Bool {
+  @order == was.order and @passes == was.passes and match @stage {
+    :crossing => is_same_place(entry_mm(@sector(), @direction), was.leg_end_mm())
+      and @passes_over(@sector()) == @pass
+      and every sector: Sector {
+        @passes_over(sector) == was.passes_over(sector) + if sector == @sector() { 1 } else { 0 }
+      }
+    :done(_) => every sector: Sector {
+      was.passes_over(sector) == if @order.arc.has(sector) { @passes } else { 0 }
+    }
+    :positioning | :cancelled(_) => false
+  }
+}
+
 // Goes on to the next leg, if there is one.
 pub fn Job.finish_leg(edit self, now: Reading) {
   proved require @is_open()
-  claim @stage is :crossing | :done(_) and @order == old @order and @passes == old @passes
-
-  // The next leg begins where this one ended, and is one more pass over just its own sector.
-  claim if @stage is :crossing {
-    is_same_place(entry_mm(@sector(), @direction), (old self).leg_end_mm())
-  }
-
-  claim if @stage is :crossing {
-    @passes_over(@sector()) == @pass and every sector: Sector {
-      @passes_over(sector)
-        == (old self).passes_over(sector) + if sector == @sector() { 1 } else { 0 }
-    }
-  }
-
-  // It's done only when every pass has crossed all of the arc.
-  claim if @stage is :done(_) {
-    every sector: Sector {
-      (old self).passes_over(sector) == if @order.arc.has(sector) { @passes } else { 0 }
-    }
-  }
+  claim @is_a_leg_on_from(old self)
 
   if @stage == :positioning {
     @stage = :crossing

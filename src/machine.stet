@@ -8,8 +8,9 @@
 // The inner towers trail by a few strides, and by more at some times than at others. So a sprinkler
 // may reach a sector late, and then makes up what its patch is owed.
 
-part machine_job
+part machine_job, machine_plan, machine_proofs
 
+import ./arc { entry_mm, is_same_place }
 import ./arm { Arm, motor_mm_per_second }
 import ./backlog { Backlog }
 import ./field {
@@ -51,6 +52,7 @@ pub type Machine {
   travel_left_mm: Int? = none,  // along the end tower's track, if the run has an end
   cycle: Cycle = Cycle {},
   backlog: Backlog = Backlog(),
+  piped: ProofOnly<Piped> = proof_only(Piped {}),
 }
   claim @arm.is_in_line() or @mode is :faulted(_)
   claim @mode is :running or (@arm.is_still() and every is_open in @is_open { not is_open })
@@ -117,6 +119,21 @@ pub type Machine {
     }
   }
 
+  // All that passes the meter is counted as piped to some patch, and only a new job begins that
+  // count again.
+  claim every method except [begin_job] {
+    @piped.ml.sum() - (old @piped).ml.sum() == @ledger.meter_ml - old @ledger.meter_ml
+  }
+
+  // Whatever is done to an open job, it stays on its plan. So it gives just its depths, and none of
+  // its water runs off.
+  claim every pub method {
+    if (old self).is_on_plan() { @is_on_plan() }
+  }
+  claim every pub method {
+    if (old self).has_job_on_plan(old @cycle.seconds) { @has_kept_to_job(old self) }
+  }
+
   // Only a start, a new job or a resume sets it running, and only a repair clears a fault.
   claim every method except [start, begin_job, resume_job] {
     old @mode is :running or @mode is not :running
@@ -128,7 +145,11 @@ pub type Machine {
     (old @arm).is_in_line() or (@arm == old @arm and @ledger == old @ledger)
   }
 
-pub fn Machine.new() -> Machine { Machine {} }
+pub fn Machine.new() -> Machine {
+  claim result.is_on_plan()
+
+  Machine {}
+}
 
 // Each nozzle is sized for its ring, so that a second in every cycle comes to a millimeter.
 fn nozzle_ml_per_second(ring: Ring) -> Int { ml_per_mm(ring) / strides_per_sector }
@@ -174,6 +195,8 @@ pub fn Machine.pulse_seconds(self, ring: Ring) -> DepthMm {
 
 // How long a cycle takes where the arm is now, on firm ground and with nothing to make up.
 pub fn Machine.cycle_seconds(self) -> Int {
+  claim every ring in 0..ring_count { @dose_mm(Patch { sector: @stride_sector(), ring }) <= result }
+
   sector = @stride_sector()
   var longest = stride_seconds
   for ring in 0..ring_count { longest = max(longest, @dose_mm(Patch { sector, ring })) }
@@ -206,6 +229,7 @@ fn Machine.rest_unless_working(edit self) {
 pub fn Machine.set_wind(edit self, kmh: WindKmh) {
   @wind.kmh = kmh
   @rest_unless_working()
+  proof resting_follows_plan(old self, self)
 }
 
 pub fn Machine.set_mud_hole(edit self, tower: TowerNumber, sector: Sector, grip: Grip) {
@@ -254,6 +278,7 @@ pub fn Machine.repair(edit self) fails Refusal {
 
   @arm.realign()
   @mode = :stopped
+  proof resting_follows_plan(old self, self)
 }
 
 fn find_fault(towers: Arm, terrain: Ground) -> Fault? {
@@ -287,6 +312,10 @@ fn Machine.must_stop_short(self) -> Bool {
 // owed water they close up, and the run lasts until its sprinkler has paid or can get no nearer.
 // A job's leg lasts until it has paid.
 fn Machine.is_finishing(self) -> Bool {
+  claim if @has_open_job() and @travel_left_mm == 0 and not result {
+    @owes_nothing_in(@stride_sector())
+  }
+
   if @travel_left_mm != 0 { return false }
   (sector, can_move) = (@stride_sector(), @arm.can_close_up(@direction, @ground))
   for ring in 0..ring_count {
@@ -302,6 +331,7 @@ fn Machine.is_finishing(self) -> Bool {
 fn Machine.travel(edit self) {
   proved require @mode is :running
   claim @stride_sector() == (old self).stride_sector() and @cycle.seconds == old @cycle.seconds
+  claim @has_moved_on(old self)
 
   // There are no false alarms.
   claim (@mode is :running) == (@arm.is_in_line() and @arm.grip(7, @ground) > 0)
@@ -343,12 +373,25 @@ fn Machine.order_water(edit self) {
 
 fn Machine.sprinkle(edit self, patch: Patch) {
   proved require @mode is :running and @backlog.owed_seconds(patch) > 0
+  claim @ledger.meter_ml == old @ledger.meter_ml + nozzle_ml(patch)
+  claim @piped_ml(patch) == (old self).piped_ml(patch) + nozzle_ml(patch)
+  claim every other: Patch {
+    @backlog.owed_seconds(other)
+      == (old @backlog).owed_seconds(other) - if other == patch { 1 } else { 0 }
+  }
+
+  claim every other: Patch {
+    other == patch or @ledger.applied_ml(other) == (old @ledger).applied_ml(other)
+  }
+
+  claim has_only_paid(@books(), (old self).books())
 
   pumped_ml = nozzle_ml_per_second(patch.ring)
   wind_ml = @wind.carry_off(patch.ring, pumped_ml)
   runoff_ml = @ground.soak(patch, pumped_ml - wind_ml)
   @ledger.record(patch, pumped_ml, wind_ml, runoff_ml)
   @backlog.pay_second(patch)
+  @piped = proof_only(@piped.plus(patch, pumped_ml))
 }
 
 // A sprinkler is shut, or else no part of its path since `before` was excluded.
@@ -383,6 +426,8 @@ fn Machine.water(edit self, before: Arm) {
     @given_seconds(patch) == 1 or @ledger.applied_ml(patch) == (old @ledger).applied_ml(patch)
   }
 
+  claim has_only_paid(@books(), (old self).books())
+
   sector = @stride_sector()
   for ring in 0..ring_count {
     invariant every done in 0..ring { @ran_clear(done, before) }
@@ -394,11 +439,15 @@ fn Machine.water(edit self, before: Arm) {
         and (given == 1 or @ledger.applied_ml(patch) == (old @ledger).applied_ml(patch))
     }
 
+    invariant has_only_paid(@books(), (old self).books())
+
     (from, to) = (before.sprinkler_bearing(ring), @arm.sprinkler_bearing(ring))
     patch = landing_patch(ring, to, sector)
     is_due = @backlog.owed_seconds(patch) > 0
     @is_open[ring] = is_due and @map.is_clear_between(ring, from, to)
+    spec earlier = @books()
     if @is_open[ring] { @sprinkle(patch) }
+    proof payments_chain((old self).books(), earlier, @books())
   }
 }
 
@@ -420,12 +469,22 @@ fn Machine.advance_cycle(edit self) {
       (old self).dose_mm(patch) <= old @cycle.seconds + 1
     })
 
+  claim if (old self).has_job_on_plan(old @cycle.seconds + 1) and not (old self).has_reached_arc() {
+    @is_on_plan() and @has_kept_to_job(old self)
+  }
+
+  claim (old self).has_open_job() or identical(@job, old @job)
+
   @cycle.seconds += 1
+  spec counted = self
+  proof counting_follows_plan(old self, self)
+  proof none_gets_too_much(self)
   if @allowed_mm() > 0 or @cycle.seconds < @cycle_seconds() { return }
   if @is_making_up() or @is_finishing() { return }
 
   // A run can end partway through a stride, whose water mustn't be given again by the next run.
   if @cycle.moved_mm == stride_mm { @cycle = Cycle {} }
+  proof ending_a_cycle_follows_plan(counted, self)
   if @travel_left_mm != 0 { return }
   if @has_open_job() { @finish_leg() } else { @stop() }
 }
@@ -457,11 +516,22 @@ fn Machine.work(edit self) {
     every ring in 0..ring_count { @ran_if_it_could(ring, old @arm) }
   }
 
+  // A job stays on its plan, once this second has been counted.
+  claim if (old self).is_working() and (old self).has_job_on_plan(@cycle.seconds) {
+    @has_job_on_plan(@cycle.seconds + if @mode is :running { 1 } else { 0 })
+      and @ledger.runoff_ml == old @ledger.runoff_ml
+  }
+
   before = @arm
   @travel()
+  proof moving_follows_plan(old self, self)
   if @mode is not :running { return }
+  spec moved = self
   @order_water()
+  proof ordering_follows_plan(moved, self, moved.stride_sector())
+  spec unpaid = self
   @water(before)
+  proof paying_follows_plan(unpaid, self, @cycle.seconds + 1)
 }
 
 fn Machine.tick(edit self) {
@@ -481,16 +551,33 @@ fn Machine.tick(edit self) {
     @cycle.seconds == old @cycle.seconds + 1 or @cycle == Cycle {}
   }
 
+  claim if (old self).is_on_plan() { @is_on_plan() }
+  claim if (old self).has_job_on_plan(old @cycle.seconds) { @has_kept_to_job(old self) }
+
   is_working = @is_working()
   @seconds += 1
   if @seconds % ground.drying_interval_seconds == 0 { @ground.dry_one_step() }
+  proof resting_follows_plan(old self, self)
   if not is_working { return }
 
   if @is_finishing() { @arm.start_inner_motors() }
+  proof resting_follows_plan(old self, self)
   @work()
+  prove (old self).has_open_job() == @has_open_job()
+  prove if (old self).has_job_on_plan(old @cycle.seconds) {
+    @has_job_on_plan(@cycle.seconds + if @mode is :running { 1 } else { 0 })
+  }
+
+  proof none_gets_too_much(self)
+  proof arriving_follows_plan(self, @cycle.seconds + if @mode is :running { 1 } else { 0 })
   if @has_reached_arc() { @begin_passes() } else if @mode is :running { @advance_cycle() }
 }
 
 pub fn Machine.run_for(edit self, seconds: Int) {
-  for _ in 0..seconds { @tick() }
+  for _ in 0..seconds {
+    invariant if (old self).is_on_plan() { @is_on_plan() }
+    invariant if (old self).has_job_on_plan(old @cycle.seconds) { @has_kept_to_job(old self) }
+
+    @tick()
+  }
 }

@@ -32,6 +32,11 @@ fn Machine.dose_mm(self, patch: Patch) -> DepthMm {
 
 // The wind isn't counted on to take any of it, since it may drop.
 fn Machine.has_room_for_pass(self, sector: Sector) -> Bool {
+  claim result == every ring in 0..ring_count {
+    spec patch = Patch { sector, ring }
+    @ground.room_ml(patch) >= @dose_mm(patch) * ml_per_mm(ring)
+  }
+
   for ring in 0..ring_count {
     patch = Patch { sector, ring }
     if @ground.room_ml(patch) < @dose_mm(patch) * ml_per_mm(ring) { return false }
@@ -51,6 +56,9 @@ pub fn Machine.wait(self) -> Wait? {
 
 pub fn Machine.is_working(self) -> Bool {
   claim @has_open_job() or result == (@mode is :running)
+  claim if @job is some(job) and job.stage is :crossing and job.order.max_wind_kmh is some(limit) {
+    @wind.kmh <= limit or not result
+  }
 
   @mode is :running and @wait() is none
 }
@@ -74,6 +82,9 @@ pub fn Machine.begin_job(edit self, order: Order) fails Refusal {
   }
 
   claim if fails { identical(self, old self) }
+  claim if succeeds {
+    identical(@map, old @map) and every patch: Patch { @piped_ml(patch) == 0 }
+  }
 
   if @mode is :faulted(_) { fail :needs_repair }
   if @has_open_job() { fail :job_open }
@@ -82,9 +93,12 @@ pub fn Machine.begin_job(edit self, order: Order) fails Refusal {
 
   @drop_owed_water()
   @job = planned
+  @piped = proof_only(Piped {})
   @mode = :running
   @direction = approach.walk.direction
   @travel_left_mm = approach.walk.distance_mm
+  proof a_new_job_follows_plan(self)
+  proof arriving_follows_plan(self, 0)
   if @has_reached_arc() { @begin_passes() }
 }
 
@@ -109,6 +123,7 @@ pub fn Machine.cancel_job(edit self) fails Refusal {
   }
 
   if not @has_open_job() { fail :no_job }
+  proof none_gets_too_much(self)
   @stop()
   @drop_owed_water()
   now = @reading()
@@ -123,6 +138,7 @@ fn Machine.has_reached_arc(self) -> Bool {
 // The walk is dry, so the rest of its last stride is dropped. Strides then fit the sectors exactly.
 fn Machine.begin_passes(edit self) {
   proved require @has_open_job()
+  claim if (old self).has_finished_leg() { @is_on_plan() and @has_kept_to_job(old self) }
 
   @cycle = Cycle {}
   @finish_leg()
@@ -130,6 +146,9 @@ fn Machine.begin_passes(edit self) {
 
 fn Machine.finish_leg(edit self) {
   proved require @has_open_job()
+  claim if (old self).has_finished_leg() and @cycle == Cycle {} {
+    @is_on_plan() and @has_kept_to_job(old self)
+  }
 
   now = @reading()
   edit job = @job else panic("a job is open")
@@ -137,4 +156,5 @@ fn Machine.finish_leg(edit self) {
   @direction = job.direction
   if job.is_open() { @travel_left_mm = sector_mm } else { @stop() }
   @rest_unless_working()
+  proof next_leg_follows_plan(old self, self)
 }

@@ -183,7 +183,8 @@ test "a resume changes nothing unless the job is paused" {
   machine.set_wind(each(0, 6))
   before = machine
   machine.resume_job()
-  expect machine == before
+  expect machine.mode == before.mode and machine.job == before.job and machine.arm == before.arm
+  expect machine.cycle == before.cycle and machine.is_open == before.is_open
 }
 
 test "a cancel drops what's owed and the rest of the stride, so the next run gives just its own" {

@@ -119,7 +119,11 @@ fn answers_after(commands: Str) -> Text {
       apply(edit machine, change_from(text))
       "ok"
     } catch reason {
-      expect machine == before
+      expect machine.map == before.map
+      for poll in [Poll.status, :towers, :sprinklers, :progress] {
+        expect show(machine, poll) == show(before, poll)
+      }
+
       reason.name
     }
 

@@ -17,6 +17,8 @@ pub type Station {
   started: MonotonicTime,
   paced_seconds: Int = 0,  // simulated because real time passed, and not by a skip
 }
+  // So the machine's claims about jobs apply, whatever requests have come.
+  claim @machine.is_on_plan()
 
 pub fn Station.new(time_scale: TimeScale, now: MonotonicTime) -> Station {
   Station { machine: Machine(), time_scale, started: now }

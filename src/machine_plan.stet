@@ -1,0 +1,159 @@
+// What has to stay true, from one second to the next, for a job to give just its depths with no
+// runoff. Only claims use this. In short, what a patch has had, what it's owed and what this leg
+// has yet to order for it always add up to its shares so far, and the ground has room for the last
+// two.
+
+part of machine
+
+// What has left the pipe for each patch since the latest job began, before wind and runoff.
+spec data Piped { ml: List<Int> = List.filled(field.patch_count, 0) }
+  where ml.size == field.patch_count
+
+spec fn Piped.plus(self, patch: Patch, more_ml: Int) -> Piped {
+  Piped { ml: @ml.with_item_at(patch.index(), @ml[patch.index()] + more_ml) }
+}
+
+spec fn Machine.piped_ml(self, patch: Patch) -> Int { @piped.ml[patch.index()] }
+
+spec fn nozzle_ml(patch: Patch) -> Int { 64 * (2 * patch.ring + 1) }
+
+// The parts of the machine that sprinkling changes.
+spec data Books { piped: Piped, backlog: Backlog, ground: Ground, runoff_ml: Int }
+
+spec fn Machine.books(self) -> Books {
+  Books { piped: @piped, backlog: @backlog, ground: @ground, runoff_ml: @ledger.runoff_ml }
+}
+
+spec fn Books.owed_ml(self, patch: Patch) -> Int { @backlog.owed_seconds(patch) * nozzle_ml(patch) }
+
+// What a patch will have had, and the room that it will have left, once it's owed nothing.
+spec fn Books.promised_ml(self, patch: Patch) -> Int { @piped.ml[patch.index()] + @owed_ml(patch) }
+spec fn Books.spare_ml(self, patch: Patch) -> Int { @ground.room_ml(patch) - @owed_ml(patch) }
+
+// Only water that was owed has been given, and none ran off if there was room for all of that.
+spec fn has_only_paid(after: Books, before: Books) -> Bool {
+  opaque
+  (after.runoff_ml == before.runoff_ml or any patch: Patch { before.spare_ml(patch) < 0 })
+    and every patch: Patch {
+      after.promised_ml(patch) == before.promised_ml(patch)
+        and after.spare_ml(patch) >= before.spare_ml(patch)
+        and after.backlog.owed_seconds(patch) <= before.backlog.owed_seconds(patch)
+    }
+}
+
+// No patch has had more than the job's depth for it, or once the job is done, any less.
+spec fn Machine.has_given_its_depths(self) -> Bool {
+  @job is some(job) and every patch: Patch {
+    spec depth_ml = jobs.arc_depth_mm(job.order.arc, @map, patch) * ml_per_mm(patch.ring)
+    @piped_ml(patch) == depth_ml or (@piped_ml(patch) < depth_ml and job.stage is not :done(_))
+  }
+}
+
+// It's the job and the map that `before` had, nothing has run off since, and if the job has ended
+// the machine has stopped.
+spec fn Machine.has_kept_to_job(self, before: Machine) -> Bool {
+  @job is some(job)
+    and before.job?.order == job.order
+    and identical(@map, before.map)
+    and @has_given_its_depths()
+    and @ledger.runoff_ml == before.ledger.runoff_ml
+    and (job.is_open() or @mode is not :running)
+}
+
+// What a patch should have had when this leg ends.
+spec fn due_ml(job: Job, map: Prescription, patch: Patch) -> Int {
+  opaque
+  job.shares_mm(map.wanted(patch).mm(), job.passes_over(patch.sector)) * ml_per_mm(patch.ring)
+}
+
+spec fn is_crossing(job: Job, patch: Patch) -> Bool {
+  job.stage is :crossing and patch.sector == job.sector()
+}
+
+// How far this leg had to go when the current stride began.
+spec fn Machine.strides_left_mm(self) -> Int { (@travel_left_mm else 0) + @cycle.moved_mm }
+
+// The leg will end on its edge, and a pass has a whole number of strides to take.
+spec fn Machine.is_on_course(self, job: Job) -> Bool {
+  opaque
+  @travel_left_mm is some(left_mm)
+    and is_same_place(@arm.tower(7).position_mm + left_mm * @direction.sign, job.leg_end_mm())
+    and (job.stage is :positioning
+      or (@direction == job.direction
+        and @strides_left_mm() % 250 == 0
+        and 250 <= @strides_left_mm() <= 35_000
+        and (@cycle.moved_mm == 0 or @cycle.heading == @direction)))
+}
+
+// What this leg has yet to order for a patch, after `counted` seconds of the cycle.
+spec fn Machine.unordered_ml(self, job: Job, patch: Patch, counted: Int) -> Int {
+  if is_crossing(job, patch) {
+    pulses_ml(patch, job.share_mm(@map.wanted(patch).mm()), @strides_left_mm() / 250, counted)
+  } else {
+    0
+  }
+}
+
+// What some strides order for a patch, less the first `counted` seconds of the first.
+spec fn pulses_ml(patch: Patch, share: Int, strides: Int, counted: Int) -> Int {
+  opaque
+  (strides * share - min(counted, share)) * nozzle_ml(patch)
+}
+
+// The rest of the leg will give a patch just what it's due. The ground has room for that, unless
+// the arm is still at the edge, where it waits until there is.
+spec fn Machine.will_get_its_due(self, job: Job, patch: Patch, counted: Int) -> Bool {
+  opaque
+  (owed, unordered_ml) = (@backlog.owed_seconds(patch), @unordered_ml(job, patch, counted))
+  @books().promised_ml(patch) + unordered_ml == due_ml(job, @map, patch)
+    and (owed == 0 or is_crossing(job, patch))
+    and (@books().spare_ml(patch) >= unordered_ml
+      or (@travel_left_mm == 35_000 and counted == 0 and owed == 0))
+}
+
+// A job is open, and is on its plan after `counted` seconds of the cycle.
+spec fn Machine.has_job_on_plan(self, counted: Int) -> Bool {
+  opaque
+
+  claim if result { @has_open_job() }
+
+  @job is some(job)
+    and job.is_open()
+    and @is_on_course(job)
+    and every patch: Patch { @will_get_its_due(job, patch, counted) }
+}
+
+pub spec fn Machine.is_on_plan(self) -> Bool {
+  not @has_open_job() or @has_job_on_plan(@cycle.seconds)
+}
+
+spec fn Machine.has_room_for_leg(self) -> Bool {
+  opaque
+  @job is some(job) and every patch: Patch {
+    @books().spare_ml(patch) >= @unordered_ml(job, patch, @cycle.seconds)
+  }
+}
+
+spec fn Machine.owes_nothing_in(self, sector: Sector) -> Bool {
+  every ring in 0..ring_count { @backlog.owed_seconds(Patch { sector, ring }) == 0 }
+}
+
+// The arm is on the leg's last edge, and every patch has had all that it's due.
+spec fn Machine.has_finished_leg(self) -> Bool {
+  opaque
+  @job is some(job)
+    and is_same_place(@arm.tower(7).position_mm, job.leg_end_mm())
+    and every patch: Patch {
+      @backlog.owed_seconds(patch) == 0 and @piped_ml(patch) == due_ml(job, @map, patch)
+    }
+}
+
+// What the end tower has gone since `before` is counted in both its stride and its run.
+spec fn Machine.has_moved_on(self, before: Machine) -> Bool {
+  moved_mm = @cycle.moved_mm - before.cycle.moved_mm
+  @arm.tower(7).position_mm == before.arm.tower(7).position_mm + moved_mm * @direction.sign
+    and (if before.travel_left_mm is some(left_mm) {
+      @travel_left_mm is some(now_mm) and now_mm == left_mm - moved_mm
+    })
+    and @cycle.heading == if moved_mm == 0 { before.cycle.heading } else { @direction }
+}
