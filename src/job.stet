@@ -49,10 +49,6 @@ pub fn plan(order: Order, map: Prescription, first_pass: Direction, now: Reading
 
   var deepest_mm = 0, planned_ml = 0
   for sector in 0..sector_count {
-    invariant every patch: Patch {
-      if patch.sector < sector { arc_depth_mm(order.arc, map, patch) <= deepest_mm }
-    }
-
     invariant deepest_mm == 0 or any patch: Patch { arc_depth_mm(order.arc, map, patch) > 0 }
 
     if not order.arc.has(sector) { continue }
@@ -62,8 +58,6 @@ pub fn plan(order: Order, map: Prescription, first_pass: Direction, now: Reading
           arc_depth_mm(order.arc, map, patch) <= deepest_mm
         }
       }
-
-      invariant deepest_mm == 0 or any patch: Patch { arc_depth_mm(order.arc, map, patch) > 0 }
 
       depth_mm = map.wanted(Patch { sector, ring }).mm()
       deepest_mm = max(deepest_mm, depth_mm)

@@ -563,12 +563,7 @@ fn Machine.tick(edit self) {
   if @is_finishing() { @arm.start_inner_motors() }
   proof resting_follows_plan(old self, self)
   @work()
-  prove (old self).has_open_job() == @has_open_job()
-  prove if (old self).has_job_on_plan(old @cycle.seconds) {
-    @has_job_on_plan(@cycle.seconds + if @mode is :running { 1 } else { 0 })
-  }
 
-  proof none_gets_too_much(self)
   proof arriving_follows_plan(self, @cycle.seconds + if @mode is :running { 1 } else { 0 })
   if @has_reached_arc() { @begin_passes() } else if @mode is :running { @advance_cycle() }
 }

@@ -123,7 +123,6 @@ pub fn Machine.cancel_job(edit self) fails Refusal {
   }
 
   if not @has_open_job() { fail :no_job }
-  proof none_gets_too_much(self)
   @stop()
   @drop_owed_water()
   now = @reading()

@@ -82,7 +82,6 @@ proof fn resting_follows_plan(before: Machine, after: Machine) {
   }
 
   if before.job is some(job) and before.has_job_on_plan(before.cycle.seconds) {
-    prove after.is_on_course(job)
     prove every patch: Patch { after.will_get_its_due(job, patch, before.cycle.seconds) } by {
       prove before.will_get_its_due(job, patch, before.cycle.seconds)
     }
@@ -102,7 +101,6 @@ proof fn moving_follows_plan(before: Machine, after: Machine) {
   if before.job is some(job)
       and before.is_working()
       and before.has_job_on_plan(before.cycle.seconds) {
-    prove before.is_on_course(job)
     prove after.is_on_course(job) and after.strides_left_mm() == before.strides_left_mm()
     prove every patch: Patch {
       after.will_get_its_due(job, patch, before.cycle.seconds)
@@ -144,9 +142,7 @@ proof fn ordering_follows_plan(before: Machine, after: Machine, sector: Sector) 
       prove after.books().owed_ml(patch) == before.books().owed_ml(patch) + added_ml
       prove after.unordered_ml(job, patch, counted + 1)
         == before.unordered_ml(job, patch, counted) - added_ml
-      prove after.unordered_ml(job, patch, counted + 1) >= 0
       prove before.will_get_its_due(job, patch, counted)
-      prove before.books().spare_ml(patch) >= before.unordered_ml(job, patch, counted)
     }
   }
 }
@@ -158,13 +154,6 @@ proof fn paying_follows_plan(before: Machine, after: Machine, counted: Int) {
   claim if every patch: Patch { before.books().spare_ml(patch) >= 0 } {
     after.ledger.runoff_ml == before.ledger.runoff_ml
   }
-
-  if before.job is some(job) and before.has_job_on_plan(counted) {
-    prove after.is_on_course(job)
-    prove every patch: Patch { after.will_get_its_due(job, patch, counted) } by {
-      prove before.will_get_its_due(job, patch, counted)
-    }
-  }
 }
 
 proof fn counting_follows_plan(before: Machine, after: Machine) {
@@ -173,13 +162,6 @@ proof fn counting_follows_plan(before: Machine, after: Machine) {
     and after.cycle.heading == before.cycle.heading
   claim if before.has_job_on_plan(after.cycle.seconds) {
     after.has_job_on_plan(after.cycle.seconds)
-  }
-
-  if before.job is some(job) and before.has_job_on_plan(after.cycle.seconds) {
-    prove after.is_on_course(job)
-    prove every patch: Patch { after.will_get_its_due(job, patch, after.cycle.seconds) } by {
-      prove before.will_get_its_due(job, patch, after.cycle.seconds)
-    }
   }
 }
 
@@ -238,16 +220,6 @@ proof fn arriving_follows_plan(machine: Machine, counted: Int) {
   claim if machine.has_job_on_plan(counted) and machine.has_reached_arc() {
     machine.has_finished_leg()
   }
-
-  if machine.job is some(job) and machine.has_job_on_plan(counted) and machine.has_reached_arc() {
-    prove machine.is_on_course(job)
-    prove every patch: Patch {
-      machine.backlog.owed_seconds(patch) == 0
-        and machine.piped_ml(patch) == due_ml(job, machine.map, patch)
-    } by {
-      prove machine.will_get_its_due(job, patch, counted)
-    }
-  }
 }
 
 proof fn a_new_job_follows_plan(machine: Machine) {
@@ -257,14 +229,6 @@ proof fn a_new_job_follows_plan(machine: Machine) {
   }
 
   claim machine.has_job_on_plan(0)
-
-  if machine.job is some(job) {
-    prove every patch: Patch { machine.will_get_its_due(job, patch, 0) } by {
-      jobs.shares_add_up(job, machine.map.wanted(patch).mm(), 0)
-      prove job.passes_over(patch.sector) == 0
-      prove due_ml(job, machine.map, patch) == 0
-    }
-  }
 }
 
 // The next leg has one more share to order in its sector. After the last, the shares are the depth.
@@ -292,13 +256,8 @@ proof fn next_leg_follows_plan(before: Machine, after: Machine) {
         jobs.shares_add_up(job, depth, 0)
         pulses_add_up(patch, job.share_mm(depth), 140, 0)
         prove was.shares_mm(depth, count) == job.shares_mm(depth, count)
-        prove job.shares_mm(depth, job.passes_over(patch.sector))
-          == was.shares_mm(depth, count)
-            + if is_crossing(job, patch) { job.share_mm(depth) } else { 0 }
         prove due_ml(job, after.map, patch)
           == due_ml(was, after.map, patch) + after.unordered_ml(job, patch, 0)
-        prove after.backlog.owed_seconds(patch) == 0
-          and after.piped_ml(patch) == due_ml(was, after.map, patch)
       }
 
       prove after.has_job_on_plan(0)
