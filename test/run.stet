@@ -69,6 +69,20 @@ fn send_the_largest_requests(edit caller: Caller) {
   if values(caller.ask("status"), "time") != ["{7 * 86_400}"] { panic("a week didn't pass") }
 }
 
+// A hundred passes over the whole circle take 59 days.
+fn run_the_longest_job(edit caller: Caller) {
+  for command in ["stop", "skip 86400", "map 0-71/0-27=100", "job 0 71 1 100"] {
+    _ = caller.ask(command)
+  }
+
+  runoff_ml = total_ml(caller.ask("status"), "runoff_l")
+  for _ in 0..60 { _ = caller.ask("skip 86400") }
+  progress = caller.ask("progress")
+  if not progress.starts_with("state done\npass 100 of 100\n") { panic("not done: {progress}") }
+  if values(progress, "meter_l") != ["50577408.000"] { panic("the meter is wrong: {progress}") }
+  if total_ml(caller.ask("status"), "runoff_l") != runoff_ml { panic("a job's water ran off") }
+}
+
 // Each count has a loopback address of its own, so that it's a new caller.
 fn ask_as_new_caller(count: Int, port: net.Port, request: Str) -> Text {
   address = "127.{1 + count / 62_500}.{count / 250 % 250}.{1 + count % 250}"
@@ -104,6 +118,7 @@ fn main() {
   var caller = Caller { socket }
   water_a_turn(edit caller)
   send_the_largest_requests(edit caller)
+  run_the_longest_job(edit caller)
   fill_the_table_of_callers(edit caller, port)
 
   if exec.stop(server, :term, 10s) is not :exited(0) { panic("the server didn't stop cleanly") }
