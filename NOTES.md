@@ -1,7 +1,9 @@
 # Notes
 
 ## Open questions about the spec
-None.
+- Should a flush run a sprinkler that's over an excluded patch? Its ticket says that every sprinkler
+  runs, but rule 2 says never there. Rule 2 is kept: that sprinkler stays shut, with a share of 0.0,
+  and the others flush. So to clear its nozzle, move the arm first.
 
 ## Rules that must always hold
 1. A tower too far out of line stops both the motion and the water.
@@ -13,8 +15,11 @@ None.
 7. A job that's done has given each patch of its arc exactly its depth from the pipe, and no other
    patch anything, however often it was paused, faulted or kept waiting. It never gives more.
 8. None of a job's water runs off.
+9. No tower moves during a flush, and a flush never outlasts its seconds.
+10. A flush's water is extra, and doesn't count toward a depth. A run that it cuts short, and that's
+    then started again, gives each patch from the pipe what it would have after a `stop`.
 
-Rules 1 to 6 hold during a job too.
+Rules 1 to 6 hold during a job or a flush too.
 
 ## Other rules
 - Anyone who can reach the port may drive the machine. They can also shut others out: about 20
@@ -38,15 +43,19 @@ Rules 1 to 6 hold during a job too.
 - A plain run that has gone its degrees doesn't park while a patch of its last stride is owed water.
   The inner towers close up first, and the sprinklers finish. It doesn't wait for a tower with no
   grip. A job doesn't leave a sector while a patch there is owed water.
-- A sprinkler on the very edge of the stride's sector waters that sector, unless `sprinklers` shows
-  it over an excluded patch. So a forward stride stops a millimeter short of an excluded neighbor
-  until the pulse has ended, which can add a second.
-- What a patch misses is given the next time its sprinkler is there, unless a new map changes that
-  patch, or a job is begun or cancelled.
-- `speed_percent` and `share_percent` are the plan for where the arm is, on firm ground, and are 0
-  unless it's running and not waiting. A sprinkler that's waiting to reach its patch has a share of
-  0, and making up shows only in `valve`. `motor` and `valve` tell of the last second, but are off
-  as soon as the machine stops or a job begins to wait.
+- In a run or a job, a sprinkler on the very edge of the stride's sector waters that sector, unless
+  `sprinklers` shows it over an excluded patch. So a forward stride stops a millimeter short of an
+  excluded neighbor until the pulse has ended, which can add a second.
+- What a patch misses is given the next time a run has its sprinkler there, unless a new map changes
+  that patch, or a job is begun or cancelled.
+- Outside a flush, `speed_percent` and `share_percent` are the plan for where the arm is, on firm
+  ground, and are 0 unless it's running and not waiting. A sprinkler that's waiting to reach its
+  patch has a share of 0, and making up shows only in `valve`. `motor` and `valve` tell of the last
+  second, but are off as soon as the machine stops, a job begins to wait, or a flush begins or ends.
+- A map that's loaded during a flush shuts the sprinklers that it excludes at once, and those that
+  it no longer excludes join in from the next second. The other valves stay on, as they all do
+  through a `wind` or a second `flush`.
+- A flush can wet a tower's track enough to make it slip in the next run, like any other water.
 - With no job open, a map can be replaced, and a run reversed, without stopping. A new `start`
   replaces the old one's degrees, and counts from where the arm is. A stride that one run began is
   finished by the next, and is watered only once.
