@@ -108,7 +108,7 @@ pub type Machine {
   }
 
   // Only the passing of time uses water.
-  claim every method except [run_for, tick, work, water, sprinkle] { @ledger == old @ledger }
+  claim every method except [run_for, tick, work, water, sprinkle, pour] { @ledger == old @ledger }
 
   // A patch that's excluded, or wants no water, is never credited with any.
   claim every method {
@@ -371,6 +371,18 @@ fn Machine.order_water(edit self) {
   }
 }
 
+// Runs a patch's sprinkler for a second, and accounts for where the water goes.
+fn Machine.pour(edit self, patch: Patch) {
+  proved require @mode is :running and @map.wanted(patch).mm() > 0
+
+  pumped_ml = nozzle_ml_per_second(patch.ring)
+  wind_ml = @wind.carry_off(patch.ring, pumped_ml)
+  runoff_ml = @ground.soak(patch, pumped_ml - wind_ml)
+  @ledger.record(patch, pumped_ml, wind_ml, runoff_ml)
+  @piped = proof_only(@piped.plus(patch, pumped_ml))
+}
+
+// Gives a patch one of the seconds that it's owed.
 fn Machine.sprinkle(edit self, patch: Patch) {
   proved require @mode is :running and @backlog.owed_seconds(patch) > 0
   claim @ledger.meter_ml == old @ledger.meter_ml + nozzle_ml(patch)
@@ -386,12 +398,8 @@ fn Machine.sprinkle(edit self, patch: Patch) {
 
   claim has_only_paid(@books(), (old self).books())
 
-  pumped_ml = nozzle_ml_per_second(patch.ring)
-  wind_ml = @wind.carry_off(patch.ring, pumped_ml)
-  runoff_ml = @ground.soak(patch, pumped_ml - wind_ml)
-  @ledger.record(patch, pumped_ml, wind_ml, runoff_ml)
+  @pour(patch)
   @backlog.pay_second(patch)
-  @piped = proof_only(@piped.plus(patch, pumped_ml))
 }
 
 // A sprinkler is shut, or else no part of its path since `before` was excluded.
@@ -544,6 +552,7 @@ fn Machine.tick(edit self) {
   claim Machine.work.calls.size == if (old self).is_working() { 1 } else { 0 }
   claim never uses Machine.order_water except [Machine.work]
   claim never uses Machine.sprinkle except [Machine.work]
+  claim never uses Machine.pour except [Machine.sprinkle]
   claim never uses Machine.drop_owed_water
 
   // The cycle counts that second, so it isn't called for again.
