@@ -55,7 +55,9 @@ Rules 1 to 6 hold during a job or a flush too.
 - A map that's loaded during a flush shuts the sprinklers that it excludes at once, and those that
   it no longer excludes join in from the next second. The other valves stay on, as they all do
   through a `wind` or a second `flush`.
-- A flush can wet a tower's track enough to make it slip in the next run, like any other water.
+- A flush's water can make a tower slip, like any other. The next run may then be slower, or fault.
+  If it turns back at a sector's edge, it may also pay some owed water there that would have stayed
+  owed. What's called for doesn't change.
 - With no job open, a map can be replaced, and a run reversed, without stopping. A new `start`
   replaces the old one's degrees, and counts from where the arm is. A stride that one run began is
   finished by the next, and is watered only once.

@@ -8,7 +8,7 @@
 // The inner towers trail by a few strides, and by more at some times than at others. So a sprinkler
 // may reach a sector late, and then makes up what its patch is owed.
 
-part machine_job, machine_plan, machine_proofs
+part machine_flush, machine_job, machine_plan, machine_proofs
 
 import ./arc { entry_mm, is_same_place }
 import ./arm { Arm, motor_mm_per_second }
@@ -32,7 +32,7 @@ pub type Degrees = Int where 1 <= it <= 36_000
 // A stuck end tower leaves the arm straight, so it needs a fault of its own.
 pub type Fault = out_of_line(TowerNumber) | end_tower_stuck
 
-pub type Mode = stopped | running | faulted(Fault)
+pub type Mode = stopped | running | flushing(left: FlushSeconds) | faulted(Fault)
 pub type Refusal = needs_repair | no_fault | job_open | no_job | nothing_to_water
 
 // How much of the current cycle is done, and which way the end tower last moved in it.
@@ -204,7 +204,7 @@ pub fn Machine.cycle_seconds(self) -> Int {
   longest
 }
 
-// The sprinklers stay shut until the next second has checked them against the new map.
+// A run's sprinklers stay shut until the next second has checked them against the new map.
 pub fn Machine.load_map(edit self, take map: Prescription) fails Refusal {
   claim fails == (old self).has_open_job()
   claim if fails { identical(self, old self) }
@@ -215,13 +215,17 @@ pub fn Machine.load_map(edit self, take map: Prescription) fails Refusal {
   }
 
   if @has_open_job() { fail :job_open }
-  @is_open = [false; ring_count]
+  for ring in 0..ring_count {
+    is_excluded = map.wanted(@arm.patch_under(ring)) is :excluded
+    if is_excluded or @mode is not :flushing(_) { @is_open[ring] = false }
+  }
+
   @backlog.cancel_changed(@map, map)
   @map = map
 }
 
 fn Machine.rest_unless_working(edit self) {
-  if @is_working() { return }
+  if @is_working() or @mode is :flushing(_) { return }
   @arm.stop_motors()
   @is_open = [false; ring_count]
 }
@@ -250,6 +254,7 @@ pub fn Machine.start(edit self, direction: Direction, degrees: Degrees?) fails R
 
   if @mode is :faulted(_) { fail :needs_repair }
   if @has_open_job() { fail :job_open }
+  if @mode is :flushing(_) { @stop() }
   @mode = :running
   @direction = direction
   @travel_left_mm = degrees.map(it => it * 1000 * tower_count)
@@ -257,9 +262,9 @@ pub fn Machine.start(edit self, direction: Direction, degrees: Degrees?) fails R
 
 // This doesn't clear a fault. An open job is paused whenever the machine isn't running.
 pub fn Machine.stop(edit self) {
-  claim @mode == if old @mode is :running { :stopped } else { old @mode }
+  claim @mode == if old @mode is :running | :flushing(_) { :stopped } else { old @mode }
 
-  if @mode is not :running { return }
+  if @mode is :stopped | :faulted(_) { return }
   @mode = :stopped
   @arm.stop_motors()
   @is_open = [false; ring_count]
@@ -373,7 +378,8 @@ fn Machine.order_water(edit self) {
 
 // Runs a patch's sprinkler for a second, and accounts for where the water goes.
 fn Machine.pour(edit self, patch: Patch) {
-  proved require @mode is :running and @map.wanted(patch).mm() > 0
+  proved require @map.wanted(patch) is not :excluded
+  proved require @mode is :flushing(_) or (@mode is :running and @map.wanted(patch).mm() > 0)
 
   pumped_ml = nozzle_ml_per_second(patch.ring)
   wind_ml = @wind.carry_off(patch.ring, pumped_ml)
@@ -552,7 +558,7 @@ fn Machine.tick(edit self) {
   claim Machine.work.calls.size == if (old self).is_working() { 1 } else { 0 }
   claim never uses Machine.order_water except [Machine.work]
   claim never uses Machine.sprinkle except [Machine.work]
-  claim never uses Machine.pour except [Machine.sprinkle]
+  claim never uses Machine.pour except [Machine.sprinkle, Machine.flush_for_a_second]
   claim never uses Machine.drop_owed_water
 
   // The cycle counts that second, so it isn't called for again.
@@ -567,6 +573,7 @@ fn Machine.tick(edit self) {
   @seconds += 1
   if @seconds % ground.drying_interval_seconds == 0 { @ground.dry_one_step() }
   proof resting_follows_plan(old self, self)
+  if @mode is :flushing(_) { @flush_for_a_second() }
   if not is_working { return }
 
   if @is_finishing() { @arm.start_inner_motors() }

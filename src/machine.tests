@@ -1,12 +1,18 @@
 import math
 import random
+import ./arc { Arc }
 import ./field { Patch, sector_count }
+import ./job { PassMm }
 import ./map_text
 
 fn machine_with(blocks: Str) -> Machine {
   var machine = Machine()
   machine.load_map(map_text.parse(blocks.words().list()) else panic("the map is malformed"))
   machine
+}
+
+fn order_for(first: Sector, last: Sector, pass_mm: PassMm, max_wind_kmh: WindKmh? = none) -> Order {
+  Order { arc: Arc { first, last }, pass_mm, max_wind_kmh }
 }
 
 fn Machine.run_until_parked(edit self, direction: Direction, degrees: Degrees) {

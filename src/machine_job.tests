@@ -1,10 +1,4 @@
-import ./arc { Arc }
 import ./field { sector_count }
-import ./job { PassMm }
-
-fn order_for(first: Sector, last: Sector, pass_mm: PassMm, max_wind_kmh: WindKmh? = none) -> Order {
-  Order { arc: Arc { first, last }, pass_mm, max_wind_kmh }
-}
 
 fn Machine.run_job(edit self, order: Order) {
   @begin_job(order)

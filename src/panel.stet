@@ -36,6 +36,7 @@ fn describe(mode: Mode) -> Text {
   match mode {
     :stopped => "stopped"
     :running => "running"
+    :flushing(_) => "flushing"
     :faulted(:out_of_line(number)) => "faulted out_of_line {number}"
     :faulted(:end_tower_stuck) => "faulted stuck {tower_count}"
   }
