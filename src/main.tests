@@ -309,6 +309,86 @@ test "of callers that ask for a job at once, one gets it, and its repeat doesn't
   })
 }
 
+fn Grower.flush_a_dry_field(edit self) {
+  @expect_refusal("bad_arguments", ["flush", "flush 0", "flush 3601", "flush 5 5"])
+  @change(["flush 140", "skip 70"])
+  expect_lines("status", ["mode flushing", "bearing 0.000", "speed_percent 0.0"])
+  expect status("meter_l") == "3512.320"
+  expect_lines("sprinklers", ["share_percent{" 100.0".repeat(28)}", "valve{" on".repeat(28)}"])
+
+  @change(["skip 100"])
+  expect_lines("status", ["mode stopped", "meter_l 7024.640", "map_l 7024.640"])
+  expect_lines("sprinklers", ["valve{" off".repeat(28)}"])
+  expect_lines("sector 0", ["applied_mm{" 1.0".repeat(28)}"])
+  expect_lines("sector 71", ["applied_l{" 0.000".repeat(28)}"])
+}
+
+fn Grower.stop_a_flush_in_the_wind(edit self) {
+  @change(["wind 20", "flush 600"])
+  expect send("ann", "{@number} flush 600") == "ok {@number}\n"
+  @change(["skip 100", "stop", "skip 100"])
+  expect_lines("status", ["mode stopped", "meter_l 12042.240", "map_l 11540.480", "wind_l 501.760"])
+}
+
+fn Grower.flush_during_a_run(edit self) {
+  @change(["wind 0", "map 0-71/0-27=5", "start forward", "skip 1050", "flush 280", "skip 140"])
+  expect_lines("status", ["mode flushing", "bearing 7.500", "meter_l 71751.680"])
+  @change(["start forward 5"])
+  expect status("mode") == "running"
+
+  @change(["skip 1000"])
+  expect_lines("status", ["mode stopped", "bearing 12.500", "meter_l 106874.880"])
+  expect_lines("sector 1", ["applied_mm{" 6.0".repeat(28)}"])
+}
+
+fn Grower.end_a_flush_with_a_job(edit self) {
+  @change(["flush 600", "skip 10", "job 2 2 5"])
+  @expect_refusal("job_open", ["flush 10"])
+  @change(["skip 2000"])
+  expect_lines("status", ["bearing 15.000", "meter_l 142499.840"])
+  expect_lines("progress", ["state done", "meter_l 35123.200"])
+}
+
+fn Grower.flush_until_it_runs_off(edit self) {
+  report = send("ann", "0 progress")
+  @change(["flush 3600", "skip 3000", "flush 3600", "skip 4000"])
+  expect_lines("status", ["mode stopped", "bearing 15.000", "meter_l 473661.440"])
+  expect_lines("status", ["map_l 358883.840", "runoff_l 114275.840"])
+  expect_lines("sector 3", ["applied_mm{" 30.9".repeat(28)}"])
+  expect send("ann", "0 progress") == report
+}
+
+fn Grower.flush_during_a_fault(edit self) {
+  @change(["mud 7 3 0", "start forward", "skip 10"])
+  expect status("mode") == "faulted stuck 7"
+  @expect_refusal("needs_repair", ["flush 10"])
+}
+
+test "a grower's flushes, one after another on the same field" {
+  with_server("0", () => {
+    var grower = Grower {}
+    grower.flush_a_dry_field()
+    grower.stop_a_flush_in_the_wind()
+    grower.flush_during_a_run()
+    grower.end_a_flush_with_a_job()
+    grower.flush_until_it_runs_off()
+    grower.flush_during_a_fault()
+  })
+}
+
+test "callers that flush at once share one flush, and their repeats don't make it last longer" {
+  with_server("0", () => {
+    for i in 0..3 { udp_connect_to("caller-{i}", 8090) }
+    for number in 1..=2 {
+      replies = simulate(only: [], () => tasks.map_index(3, i => send("caller-{i}", "1 flush 140")))
+      expect replies.all(reply => reply == "ok 1\n")
+      expect send("ann", "{number} skip 100") == "ok {number}\n"
+    }
+
+    expect_lines("status", ["mode stopped", "meter_l 7024.640"])
+  })
+}
+
 test "a change that comes twice is made once, and one that comes late isn't made" {
   with_server("0", () => {
     for _ in 0..2 { expect send("ann", "1 skip 10") == "ok 1\n" }

@@ -23,9 +23,17 @@ fn nearest_tenth(numerator: Int, denominator: Int) -> Tenths {
 
 fn depth_mm(ml: Int, ring: Ring) -> Tenths { nearest_tenth(ml, field.ml_per_mm(ring)) }
 
-// A machine that's stopped or waiting spends no time on anything.
+// A machine that's stopped, waiting or flushing has no cycle under way.
 fn percent_of_cycle(machine: Machine, seconds: Int) -> Tenths {
   if machine.is_working() { nearest_tenth(100 * seconds, machine.cycle_seconds()) } else { 0 }
+}
+
+fn share_percent(machine: Machine, ring: Ring) -> Tenths {
+  if machine.is_flushing(ring) {
+    100
+  } else {
+    percent_of_cycle(machine, machine.pulse_seconds(ring))
+  }
 }
 
 fn on_or_off(is_on: Bool) -> Str {
@@ -85,7 +93,7 @@ fn ring_line(name: Str, value: fn(Ring) -> Text) -> Text {
 fn sprinkler_lines(machine: Machine) -> List<Text> {
   [
     ring_line("sector", ring => "{machine.arm.patch_under(ring).sector}"),
-    ring_line("share_percent", ring => "{percent_of_cycle(machine, machine.pulse_seconds(ring))}"),
+    ring_line("share_percent", ring => "{share_percent(machine, ring)}"),
     ring_line("valve", ring => on_or_off(machine.is_open[ring])),
   ]
 }
@@ -153,5 +161,6 @@ pub fn apply(edit machine: Machine, change: Change) fails Refusal {
     :job(order) => machine.begin_job(order)
     :resume => machine.resume_job()
     :cancel => machine.cancel_job()
+    :flush(seconds) => machine.begin_flush(seconds)
   }
 }

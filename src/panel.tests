@@ -1,6 +1,6 @@
 import ./field { Direction }
 import ./ground { Grip }
-import ./machine { Degrees }
+import ./machine { Degrees, FlushSeconds }
 import ./prescription { Prescription, Wanted }
 import ./request
 import ./wind { WindKmh }
@@ -60,6 +60,14 @@ test "a job that's waiting shows no speed and no shares" {
     == ["share_percent{" 0.0".repeat(28)}", "valve{" off".repeat(28)}"]
 }
 
+test "a flush shows no speed, and a full share for each sprinkler that isn't excluded" {
+  machine = machine_after(["map 0/0-2=20,x,5", "start forward", "flush 10", "skip 1"])
+  expect show(machine, :status).has("mode flushing")
+  expect show(machine, :status).has("speed_percent 0.0")
+  expect show(machine, :sprinklers)[1..]
+    == ["share_percent 100.0 0.0{" 100.0".repeat(26)}", "valve on off{" on".repeat(26)}"]
+}
+
 test "a stuck end tower shows as a fault of its own" {
   machine = machine_after(["mud 7 0 0", "start forward", "skip 1"])
   expect show(machine, :status).has("mode faulted stuck 7")
@@ -107,11 +115,11 @@ test state_after {
   "job 0 0 30 5,skip 4200,cancel"      => "state cancelled, pass 2 of 2"
 }
 
-// Returns the answers to `job` on a dry arc, `job` on a wet one, `start`, `map`, `resume` and
-// `cancel`, each of which is tried after the same commands.
+// Returns the answers to `job` on a dry arc, `job` on a wet one, `start`, `map`, `resume`,
+// `cancel` and `flush`, each of which is tried after the same commands.
 fn answers_after(commands: Str) -> Text {
   before = machine_after(["map 0/0=5"] + commands.split(',').list())
-  tried = ["job 5 5 5", "job 0 0 5", "start forward", "map 1/0=1", "resume", "cancel"]
+  tried = ["job 5 5 5", "job 0 0 5", "start forward", "map 1/0=1", "resume", "cancel", "flush 5"]
   var answers = List<Text>()
   for text in tried {
     var machine = copy before
@@ -135,19 +143,21 @@ fn answers_after(commands: Str) -> Text {
 
 test "a change gets the first refusal that applies, which changes nothing" {
   fault = "mud 7 0 0,skip 1"
-  for commands in ["stop", "start forward", "job 0 0 5,skip 700", "job 0 0 5,cancel"] {
-    expect answers_after(commands) == "nothing_to_water ok ok ok no_job no_job"
+  for commands in [
+    "stop", "start forward", "flush 9,skip 1", "job 0 0 5,skip 700", "job 0 0 5,cancel",
+  ] {
+    expect answers_after(commands) == "nothing_to_water ok ok ok no_job no_job ok"
   }
 
   for commands in ["job 0 0 5", "job 0 0 5,stop", "job 0 0 5,{fault},repair"] {
-    expect answers_after(commands) == "job_open job_open job_open job_open ok ok"
+    expect answers_after(commands) == "job_open job_open job_open job_open ok ok job_open"
   }
 
   expect answers_after("job 0 0 5,{fault}")
-    == "needs_repair needs_repair needs_repair job_open needs_repair ok"
+    == "needs_repair needs_repair needs_repair job_open needs_repair ok needs_repair"
   for commands in ["start forward,{fault}", "job 0 0 5,{fault},cancel"] {
     expect answers_after(commands)
-      == "needs_repair needs_repair needs_repair ok needs_repair no_job"
+      == "needs_repair needs_repair needs_repair ok needs_repair no_job needs_repair"
   }
 }
 
@@ -165,6 +175,7 @@ type Step =
   | repair
   | wind(WindKmh)
   | mud(TowerNumber, NearNorth, Grip)
+  | flush(FlushSeconds)
   | wait(seconds: u8)
 
 fn map_of(everywhere: Wanted, place: NearNorth, there: Wanted) -> Prescription {
@@ -186,6 +197,7 @@ fn Step.change(self) -> Change {
     :repair => :repair
     :wind(kmh) => :wind(kmh)
     :mud(tower, place, grip) => :mud(tower, place.sector, grip)
+    :flush(seconds) => :flush(seconds)
     :wait(seconds) => :skip(Int(seconds) * 2)
   }
 }

@@ -4,7 +4,7 @@ import ./arc { Arc }
 import ./field { Direction, Sector, TowerNumber }
 import ./ground { Grip }
 import ./job { Order, PassMm }
-import ./machine { Degrees }
+import ./machine { Degrees, FlushSeconds }
 import ./map_text
 import ./prescription { Prescription }
 import ./wind { WindKmh }
@@ -26,6 +26,7 @@ pub type Change =
   | job(Order)
   | resume
   | cancel
+  | flush(FlushSeconds)
 
 pub type Command = poll(Poll) | change(Change)
 
@@ -60,6 +61,7 @@ pub fn Request.command(self) -> Command fails Malformed {
     "job" => parse_job(arguments)
     "resume" => parse_plain(arguments, :change(:resume))
     "cancel" => parse_plain(arguments, :change(:cancel))
+    "flush" => parse_flush(arguments)
     else => fail :unknown_command
   }
 
@@ -125,4 +127,9 @@ fn parse_job(arguments: [Str]) -> Command? {
   }
 
   :change(:job(Order { arc, pass_mm: try PassMm.of(try pass_mm.parse_digits(10)), max_wind_kmh }))
+}
+
+fn parse_flush(arguments: [Str]) -> Command? {
+  [seconds] = arguments else return none
+  :change(:flush(try FlushSeconds.of(try seconds.parse_digits(10))))
 }

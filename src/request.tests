@@ -11,6 +11,7 @@ test "each command is read with its arguments, up to their limits" {
   expect parse("mud 1 0 100") == :change(:mud(1, 0, 100))
   expect parse("mud 7 71 0") == :change(:mud(7, 71, 0))
   expect parse("skip 0") == :change(:skip(0)) and parse("skip 86400") == :change(:skip(86_400))
+  expect parse("flush 1") == :change(:flush(1)) and parse("flush 3600") == :change(:flush(3600))
   expect parse("job 0 71 1") == :change(:job(Order { arc: Arc { first: 0, last: 71 }, pass_mm: 1 }))
   expect parse("job 71 0 30")
     == :change(:job(Order { arc: Arc { first: 71, last: 0 }, pass_mm: 30 }))
@@ -55,6 +56,8 @@ test "an argument that's out of range, missing or left over is refused" {
     "resume 1",
     "progress 1",
     "cancel now",
+    "flush -1",
+    "flush 1.5",
   )
   expect parse(text) fails :bad_arguments
 }
