@@ -83,6 +83,17 @@ fn run_the_longest_job(edit caller: Caller) {
   if total_ml(caller.ask("status"), "runoff_l") != runoff_ml { panic("a job's water ran off") }
 }
 
+// An hour of all 28 sprinklers is 180,633.6 liters, however long the skip.
+fn run_the_longest_flush(edit caller: Caller) {
+  before_ml = total_ml(caller.ask("status"), "meter_l")
+  for command in ["flush 3600", "skip 86400"] { _ = caller.ask(command) }
+  status = caller.ask("status")
+  if values(status, "mode") != ["stopped"] { panic("the flush didn't end: {status}") }
+  if total_ml(status, "meter_l") - before_ml != 180_633_600 {
+    panic("the meter is wrong: {status}")
+  }
+}
+
 // Each count has a loopback address of its own, so that it's a new caller.
 fn ask_as_new_caller(count: Int, port: net.Port, request: Str) -> Text {
   address = "127.{1 + count / 62_500}.{count / 250 % 250}.{1 + count % 250}"
@@ -119,6 +130,7 @@ fn main() {
   water_a_turn(edit caller)
   send_the_largest_requests(edit caller)
   run_the_longest_job(edit caller)
+  run_the_longest_flush(edit caller)
   fill_the_table_of_callers(edit caller, port)
 
   if exec.stop(server, :term, 10s) is not :exited(0) { panic("the server didn't stop cleanly") }
