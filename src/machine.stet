@@ -55,7 +55,9 @@ pub type Machine {
   piped: ProofOnly<Piped> = proof_only(Piped {}),
 }
   claim @arm.is_in_line() or @mode is :faulted(_)
-  claim @mode is :running or (@arm.is_still() and every is_open in @is_open { not is_open })
+  claim @mode is :running or @arm.is_still()
+  claim @mode is :running | :flushing(_) or every is_open in @is_open { not is_open }
+  claim @mode is not :flushing(_) or not @has_open_job()
   claim every ring in 0..ring_count {
     if @is_open[ring] { not @map.excludes(ring, @arm.sprinkler_bearing(ring)) }
   }
@@ -108,12 +110,16 @@ pub type Machine {
   }
 
   // Only the passing of time uses water.
-  claim every method except [run_for, tick, work, water, sprinkle, pour] { @ledger == old @ledger }
+  claim every method except [run_for, tick, work, water, sprinkle, flush_for_a_second, pour] {
+    @ledger == old @ledger
+  }
 
-  // A patch that's excluded, or wants no water, is never credited with any.
+  // A patch that's excluded is never credited with any water, and one that wants none is only
+  // credited in a flush.
   claim every method {
     every patch: Patch {
-      if (old @map).wanted(patch) is :excluded | :depth(0) {
+      spec wanted = (old @map).wanted(patch)
+      if wanted is :excluded or (wanted == :depth(0) and old @mode is not :flushing(_)) {
         @ledger.applied_ml(patch) == (old @ledger).applied_ml(patch)
       }
     }
@@ -134,10 +140,12 @@ pub type Machine {
     if (old self).has_job_on_plan(old @cycle.seconds) { @has_kept_to_job(old self) }
   }
 
-  // Only a start, a new job or a resume sets it running, and only a repair clears a fault.
+  // Only a start, a new job or a resume sets it running, only a flush sets it flushing, and only a
+  // repair clears a fault.
   claim every method except [start, begin_job, resume_job] {
     old @mode is :running or @mode is not :running
   }
+  claim every method except [begin_flush] { old @mode is :flushing(_) or @mode is not :flushing(_) }
   claim every method except [repair] { old @mode is not :faulted(_) or @mode == old @mode }
 
   // While a tower is out of line, only a repair moves the arm, and no water passes the meter.
@@ -551,10 +559,11 @@ fn Machine.work(edit self) {
 fn Machine.tick(edit self) {
   // The water is off even in the second when a tower goes out of line.
   claim @arm.is_in_line() or @ledger == old @ledger
-  claim (old self).is_working() or (@arm == old @arm and @ledger == old @ledger)
+  claim (old self).is_working() or @arm == old @arm
+  claim (old self).is_working() or old @mode is :flushing(_) or @ledger == old @ledger
 
-  // Unless it's waiting, a running machine does each second's work once. It waters in no other way,
-  // and drops no water.
+  // Unless it's waiting, a running machine does each second's work once. It waters in no other way
+  // but a flush, and drops no water.
   claim Machine.work.calls.size == if (old self).is_working() { 1 } else { 0 }
   claim never uses Machine.order_water except [Machine.work]
   claim never uses Machine.sprinkle except [Machine.work]

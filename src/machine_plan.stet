@@ -57,7 +57,7 @@ spec fn Machine.has_kept_to_job(self, before: Machine) -> Bool {
     and identical(@map, before.map)
     and @has_given_its_depths()
     and @ledger.runoff_ml == before.ledger.runoff_ml
-    and (job.is_open() or @mode is not :running)
+    and (job.is_open() or @mode is :stopped | :faulted(_))
 }
 
 // What a patch should have had when this leg ends.
