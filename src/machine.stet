@@ -148,6 +148,18 @@ pub type Machine {
   claim every method except [begin_flush] { old @mode is :flushing(_) or @mode is not :flushing(_) }
   claim every method except [repair] { old @mode is not :faulted(_) or @mode == old @mode }
 
+  // No tower moves during a flush. Only another flush puts off its end, and only a stop, a start or
+  // a job ends it early.
+  claim every method { old @mode is not :flushing(_) or @arm == old @arm }
+  claim every pub method except [begin_flush] {
+    if @mode is :flushing(left) {
+      old @mode is :flushing(was_left) and @seconds + left == old @seconds + was_left
+    }
+  }
+  claim every pub method except [run_for, begin_flush, stop, start, begin_job] {
+    old @mode is not :flushing(_) or @mode == old @mode
+  }
+
   // While a tower is out of line, only a repair moves the arm, and no water passes the meter.
   claim every method except [repair] {
     (old @arm).is_in_line() or (@arm == old @arm and @ledger == old @ledger)
@@ -222,6 +234,7 @@ pub fn Machine.load_map(edit self, take map: Prescription) fails Refusal {
     @backlog.owed_seconds(patch) == if is_kept { (old @backlog).owed_seconds(patch) } else { 0 }
   }
 
+  proof none_gets_too_much(self)
   if @has_open_job() { fail :job_open }
   for ring in 0..ring_count {
     is_excluded = map.wanted(@arm.patch_under(ring)) is :excluded
@@ -260,6 +273,7 @@ pub fn Machine.start(edit self, direction: Direction, degrees: Degrees?) fails R
     }
   }
 
+  proof none_gets_too_much(self)
   if @mode is :faulted(_) { fail :needs_repair }
   if @has_open_job() { fail :job_open }
   if @mode is :flushing(_) { @stop() }
@@ -388,6 +402,10 @@ fn Machine.order_water(edit self) {
 fn Machine.pour(edit self, patch: Patch) {
   proved require @map.wanted(patch) is not :excluded
   proved require @mode is :flushing(_) or (@mode is :running and @map.wanted(patch).mm() > 0)
+  claim every other: Patch {
+    @piped_ml(other)
+      == (old self).piped_ml(other) + if other == patch { nozzle_ml(patch) } else { 0 }
+  }
 
   pumped_ml = nozzle_ml_per_second(patch.ring)
   wind_ml = @wind.carry_off(patch.ring, pumped_ml)
@@ -577,6 +595,8 @@ fn Machine.tick(edit self) {
 
   claim if (old self).is_on_plan() { @is_on_plan() }
   claim if (old self).has_job_on_plan(old @cycle.seconds) { @has_kept_to_job(old self) }
+  claim if old @mode is :flushing(_) { @has_flushed(old self, 1) }
+  claim if old @mode is :stopped { @has_same_run(old self) and identical(@piped, old @piped) }
 
   is_working = @is_working()
   @seconds += 1
@@ -594,7 +614,10 @@ fn Machine.tick(edit self) {
 }
 
 pub fn Machine.run_for(edit self, seconds: Int) {
-  for _ in 0..seconds {
+  claim if old @mode is :flushing(left) { @has_flushed(old self, min(max(seconds, 0), left)) }
+
+  for passed in 0..seconds {
+    invariant if old @mode is :flushing(left) { @has_flushed(old self, min(passed, left)) }
     invariant if (old self).is_on_plan() { @is_on_plan() }
     invariant if (old self).has_job_on_plan(old @cycle.seconds) { @has_kept_to_job(old self) }
 
