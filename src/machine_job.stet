@@ -98,7 +98,7 @@ pub fn Machine.begin_job(edit self, order: Order) fails Refusal {
   @direction = approach.walk.direction
   @travel_left_mm = approach.walk.distance_mm
   proof a_new_job_follows_plan(self)
-  proof arriving_follows_plan(self, 0)
+  proof arriving_follows_plan(self, 0)  // The arm may be at the arc already.
   if @has_reached_arc() { @begin_passes() }
 }
 

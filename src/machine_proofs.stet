@@ -82,10 +82,6 @@ proof fn resting_follows_plan(before: Machine, after: Machine) {
   }
 
   if before.job is some(job) and before.has_job_on_plan(before.cycle.seconds) {
-    prove every patch: Patch { after.will_get_its_due(job, patch, before.cycle.seconds) } by {
-      prove before.will_get_its_due(job, patch, before.cycle.seconds)
-    }
-
     none_gets_too_much(after)
   }
 }
@@ -101,7 +97,6 @@ proof fn moving_follows_plan(before: Machine, after: Machine) {
   if before.job is some(job)
       and before.is_working()
       and before.has_job_on_plan(before.cycle.seconds) {
-    prove after.is_on_course(job) and after.strides_left_mm() == before.strides_left_mm()
     prove every patch: Patch {
       after.will_get_its_due(job, patch, before.cycle.seconds)
         and after.books().spare_ml(patch) >= after.unordered_ml(job, patch, before.cycle.seconds)
@@ -260,9 +255,9 @@ proof fn next_leg_follows_plan(before: Machine, after: Machine) {
           == due_ml(was, after.map, patch) + after.unordered_ml(job, patch, 0)
       }
 
-      prove after.has_job_on_plan(0)
       none_gets_too_much(after)
     } else {
+      // Every pass has crossed the whole arc, so what each patch was due is its depth.
       prove every patch: Patch {
         after.piped_ml(patch)
           == jobs.arc_depth_mm(job.order.arc, after.map, patch) * ml_per_mm(patch.ring)
