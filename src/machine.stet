@@ -602,8 +602,10 @@ fn Machine.tick(edit self) {
   @seconds += 1
   if @seconds % ground.drying_interval_seconds == 0 { @ground.dry_one_step() }
   proof resting_follows_plan(old self, self)
-  if @mode is :flushing(_) { @flush_for_a_second() }
-  if not is_working { return }
+  if not is_working {
+    if @mode is :flushing(_) { @flush_for_a_second() }
+    return
+  }
 
   if @is_finishing() { @arm.start_inner_motors() }
   proof resting_follows_plan(old self, self)
