@@ -389,6 +389,45 @@ test "callers that flush at once share one flush, and their repeats don't make i
   })
 }
 
+fn Grower.water_beside_a_dry_outer_track(edit self) {
+  @change(["map 0-71/0-23=30", "job 0 0 5", "skip 20000"])
+  expect_lines("status", ["mode stopped", "bearing 0.000", "meter_l 154828.800", "runoff_l 0.000"])
+  expect_lines("progress", ["state done", "pass 6 of 6"])
+  expect_lines("sector 0", ["applied_mm{" 30.0".repeat(24)}{" 0.0".repeat(4)}"])
+
+  @change(["map 0-71/0-27=30 11/24-27=x", "job 10 13 5", "skip 40000"])
+  expect_lines("status", ["mode stopped", "bearing 50.000", "meter_l 941875.200"])
+  expect_lines("progress", ["state done", "meter_l 787046.400"])
+}
+
+fn Grower.walk_over_wet_ground(edit self) {
+  @change(["map 0-71/0-27=25 0-71/24-27=x", "job 20 23 25", "skip 23000"])
+  expect_lines("status", ["mode stopped", "bearing 120.000", "meter_l 1457971.200"])
+
+  @change(["map 0-71/0-27=5", "job 18 18 5", "skip 8000"])
+  expect_lines("status", ["mode stopped", "bearing 90.000"])
+  expect_lines("status", ["meter_l 1493094.400", "runoff_l 0.000"])
+  expect poll("progress", "state") == "done"
+}
+
+fn Grower.walk_into_a_mud_hole(edit self) {
+  @change(["mud 5 30 0", "job 30 30 5", "skip 12000"])
+  expect_lines("status", ["mode faulted out_of_line 5", "bearing 150.107"])
+
+  @change(["repair", "resume", "skip 2000"])
+  expect_lines("status", ["mode stopped", "bearing 155.000", "meter_l 1528217.600"])
+}
+
+test "a grower's day on wet ground" {
+  set_time_limit(120s)
+  with_server("0", () => {
+    var grower = Grower {}
+    grower.water_beside_a_dry_outer_track()
+    grower.walk_over_wet_ground()
+    grower.walk_into_a_mud_hole()
+  })
+}
+
 test "a change that comes twice is made once, and one that comes late isn't made" {
   with_server("0", () => {
     for _ in 0..2 { expect send("ann", "1 skip 10") == "ok 1\n" }
