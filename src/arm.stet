@@ -1,6 +1,8 @@
 // The pipe and its towers. The end tower sets the pace, and each inner tower starts and stops to
 // stay on the line from the pivot to its outer neighbor.
 
+part arm_slack
+
 import ./field {
   Direction, InnerTowerNumber, Patch, Ring, Sector, TowerNumber, rings_per_span, tower_count,
 }

@@ -64,6 +64,10 @@ pub fn Ground.set_mud_hole(edit self, tower: TowerNumber, sector: Sector, grip: 
   @mud_holes[(tower, sector)] = grip
 }
 
+pub spec fn Ground.has_no_mud_holes(self) -> Bool {
+  every _, grip in @mud_holes { grip == 100 }
+}
+
 // A tower's wheels run on the outermost ring of its span.
 pub fn Ground.grip(self, tower: TowerNumber, sector: Sector) -> Grip {
   ring = tower * field.rings_per_span - 1

@@ -140,6 +140,12 @@ pub type Machine {
     if (old self).has_job_on_plan(old @cycle.seconds) { @has_kept_to_job(old self) }
   }
 
+  // Until a plain run is started or a mud hole is dug, nothing brings on a fault, however wet the
+  // ground gets.
+  claim every pub method except [start, set_mud_hole] {
+    if (old self).is_safe_from_faults() { @is_safe_from_faults() }
+  }
+
   // Only a start, a new job or a resume sets it running, only a flush sets it flushing, and only a
   // repair clears a fault.
   claim every method except [start, begin_job, resume_job] {
@@ -258,6 +264,8 @@ pub fn Machine.set_wind(edit self, kmh: WindKmh) {
 }
 
 pub fn Machine.set_mud_hole(edit self, tower: TowerNumber, sector: Sector, grip: Grip) {
+  claim if grip == 100 and (old self).is_safe_from_faults() { @is_safe_from_faults() }
+
   @ground.set_mud_hole(tower, sector, grip)
 }
 

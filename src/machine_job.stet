@@ -63,6 +63,15 @@ pub fn Machine.is_working(self) -> Bool {
   @mode is :running and @wait() is none
 }
 
+// There's no fault, no plain run and no mud hole, and the arm has slack, as any does whose towers
+// are within 100 mm of their lines.
+spec fn Machine.is_safe_from_faults(self) -> Bool {
+  @mode is not :faulted(_)
+    and (@mode is not :running or @has_open_job())
+    and @ground.has_no_mud_holes()
+    and @arm.has_slack()
+}
+
 // Forgets the water that's owed, and the rest of the current stride.
 fn Machine.drop_owed_water(edit self) {
   @is_open = [false; ring_count]

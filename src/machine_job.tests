@@ -1,3 +1,4 @@
+import random
 import ./field { sector_count }
 
 fn Machine.run_job(edit self, order: Order) {
@@ -304,4 +305,38 @@ test "a fault or a stop in any of a sector's last seconds loses no water beside 
   }
 
   expect machine.ledger.meter_ml == machine.job?.planned_ml
+}
+
+// Leaves each tower's track dry or soaked, sector by sector.
+fn Machine.soak_some_tracks(edit self, seed: u64) {
+  var rng = random.new(seed)
+  for sector in near_north {
+    for tower in 1..=tower_count {
+      ring = tower * field.rings_per_span - 1
+      _ = @ground.soak(Patch { sector, ring }, rng.below(2) * 30 * ml_per_mm(ring))
+    }
+  }
+}
+
+// A job, which is cancelled after some seconds or else left to finish.
+data Errand { ends: (Near, Near), seed: u64, cancel_after: Spell? }
+type Errands = List<Errand> where 1 <= it.size <= 4
+
+test "with no mud holes a job never faults, and gets done, whichever tracks are soaked" (
+  moves: Moves,
+  errands: Errands,
+) {
+  set_time_limit(120s)
+  var machine = dry_machine_after(moves)
+  for errand in errands {
+    (one, other) = (near_north[errand.ends.0], near_north[errand.ends.1])
+    (first, last) = if errand.ends.0 <= errand.ends.1 { (one, other) } else { (other, one) }
+    machine.soak_some_tracks(errand.seed)
+    machine.load_map(patchwork(errand.seed, 4))
+    machine.begin_job(order_for(first, last, 2))
+    machine.run_for(errand.cancel_after else 86_400)
+    expect machine.mode is not :faulted(_)
+    expect errand.cancel_after is not none or machine.job?.stage is some(:done(_))
+    if machine.has_open_job() { machine.cancel_job() }
+  }
 }
