@@ -13,6 +13,9 @@ pub const motor_mm_per_second = 50
 // An inner tower's motor starts when it's this far behind, and runs until it has caught up.
 const start_lag_mm = 50
 
+// In a job, the end tower waits for a tower that's any further behind than this.
+const hold_lag_mm = 200
+
 // A tower any further than this from its line trips the safety circuit.
 const max_offset_mm = 500
 
@@ -104,6 +107,16 @@ fn Arm.lag_mm(self, number: TowerNumber, direction: Direction) -> Int {
 pub fn Arm.can_close_up(self, direction: Direction, terrain: Ground) -> Bool {
   for number in 1..tower_count {
     if @lag_mm(number, direction) > 0 and @grip(number, terrain) > 0 { return true }
+  }
+
+  false
+}
+
+// Whether a tower is well behind its line, and isn't in a mud hole.
+pub fn Arm.has_straggler(self, direction: Direction, terrain: Ground) -> Bool {
+  for number in 1..tower_count {
+    is_behind = @lag_mm(number, direction) > hold_lag_mm
+    if is_behind and not terrain.has_mud_hole(number, @tower_sector(number)) { return true }
   }
 
   false

@@ -64,6 +64,10 @@ pub fn Ground.set_mud_hole(edit self, tower: TowerNumber, sector: Sector, grip: 
   @mud_holes[(tower, sector)] = grip
 }
 
+pub fn Ground.has_mud_hole(self, tower: TowerNumber, sector: Sector) -> Bool {
+  @mud_holes.get((tower, sector)) is some(grip) and grip < full_grip
+}
+
 pub spec fn Ground.has_no_mud_holes(self) -> Bool {
   every _, grip in @mud_holes { grip == 100 }
 }

@@ -361,6 +361,14 @@ fn Machine.is_finishing(self) -> Bool {
   false
 }
 
+// How far the end tower may go in this second. In a job it stands still while wet ground holds a
+// tower back. That isn't one of the job's waits, since the other towers and the sprinklers go on.
+fn Machine.step_limit_mm(self) -> Int {
+  if @has_open_job() and @arm.has_straggler(@direction, @ground) { return 0 }
+  limit_mm = if @must_stop_short() { stride_mm - @cycle.moved_mm - 1 } else { stride_mm }
+  min(@allowed_mm(), limit_mm)
+}
+
 // Moves the arm for a second. That leaves the sprinklers shut, until they've been checked for where
 // they went.
 fn Machine.travel(edit self) {
@@ -372,8 +380,7 @@ fn Machine.travel(edit self) {
   claim (@mode is :running) == (@arm.is_in_line() and @arm.grip(7, @ground) > 0)
 
   @is_open = [false; ring_count]
-  limit_mm = if @must_stop_short() { stride_mm - @cycle.moved_mm - 1 } else { stride_mm }
-  moved_mm = @arm.drive(@direction, min(@allowed_mm(), limit_mm), @ground)
+  moved_mm = @arm.drive(@direction, @step_limit_mm(), @ground)
   @cycle.moved_mm += moved_mm
   if moved_mm > 0 { @cycle.heading = @direction }
   @travel_left_mm = @travel_left_mm.map(left => left - moved_mm)

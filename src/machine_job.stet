@@ -50,8 +50,10 @@ pub fn Machine.wait(self) -> Wait? {
   job = try @job
   if job.stage is not :crossing { return none }
   if job.order.max_wind_kmh is some(limit) and @wind.kmh > limit { return :wind }
-  is_at_edge = @travel_left_mm == sector_mm
-  if is_at_edge and not @has_room_for_pass(job.sector()) { :ground } else { none }
+
+  // The sprinklers can begin a sector while the end tower is still held at its edge.
+  is_about_to_begin = @travel_left_mm == sector_mm and @cycle.seconds == 0
+  if is_about_to_begin and not @has_room_for_pass(job.sector()) { :ground } else { none }
 }
 
 pub fn Machine.is_working(self) -> Bool {

@@ -340,3 +340,49 @@ test "with no mud holes a job never faults, and gets done, whichever tracks are 
     if machine.has_open_job() { machine.cancel_job() }
   }
 }
+
+// Whether the end tower has to stand still in a job's next second. `hole` is the tower that's in
+// one.
+fn Machine.is_due_a_hold(self, hole: TowerNumber?) -> Bool {
+  [1, 2, 3, 4, 5, 6].any(number => {
+    hole != number and @arm.offset_mm(number) * @direction.sign < -200
+  })
+}
+
+test "a job's walk stands still just while a tower is over 200 mm behind, and not in a mud hole" (
+  seed: u64,
+  hole: (TowerNumber, Grip),
+) {
+  var machine = machine_with("0-71/0=5")
+  machine.soak_some_tracks(seed)
+  for sector in near_north { machine.set_mud_hole(hole.0, sector, hole.1) }
+  goal = each(2, 69)
+  machine.begin_job(order_for(goal, goal, 5))
+  while machine.job?.stage is some(:positioning) {
+    is_held = machine.is_due_a_hold(if hole.1 < 100 { hole.0 } else { none })
+    before = machine.arm.tower(tower_count)
+    expect machine.is_working()
+    machine.tick()
+    if machine.mode is :faulted(_) { return }
+    after = machine.arm.tower(tower_count)
+    expect (after.position_mm == before.position_mm) == is_held and after.is_driving != is_held
+  }
+}
+
+test "a pass whose end tower is held at the edge begins to water, and doesn't then wait for room" {
+  // A run parks with tower 5 left behind. Sector 1 has room for its share and no more.
+  var machine = machine_with("1/0-27=30")
+  machine.start(:forward, 5)
+  machine.run_for(690)
+  machine.set_mud_hole(5, 0, 0)
+  machine.run_for(10)
+  machine.set_mud_hole(5, 0, 100)
+
+  machine.begin_job(order_for(1, 1, 30))
+  machine.tick()
+  expect machine.arm.tower(tower_count).position_mm == sector_mm
+  expect machine.is_open[27] and machine.arm.tower(5).is_driving and machine.wait() is none
+
+  machine.run_for(5000)
+  expect machine.job?.stage is some(:done(_)) and machine.ledger.runoff_ml == 0
+}
