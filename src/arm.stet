@@ -114,6 +114,8 @@ pub fn Arm.can_close_up(self, direction: Direction, terrain: Ground) -> Bool {
 
 // Whether a tower is well behind its line, and isn't in a mud hole.
 pub fn Arm.has_straggler(self, direction: Direction, terrain: Ground) -> Bool {
+  claim if terrain.has_no_mud_holes() { result != @lags_at_most(200, direction) }
+
   for number in 1..tower_count {
     is_behind = @lag_mm(number, direction) > hold_lag_mm
     if is_behind and not terrain.has_mud_hole(number, @tower_sector(number)) { return true }
@@ -133,6 +135,7 @@ pub spec fn Arm.is_still(self) -> Bool {
 // The innermost tower that's too far out of line, if there is one.
 pub fn Arm.tower_out_of_line(self) -> TowerNumber? {
   claim (result is none) == @is_in_line()
+  claim if @has_slack() { result is none }
 
   for number in 1..tower_count {
     if @offset_mm(number).abs() > max_offset_mm { return number }
@@ -148,12 +151,20 @@ pub fn Arm.drive(edit self, direction: Direction, allowed_mm: Int, terrain: Grou
     == (old self).tower(tower_count).position_mm + result * direction.sign
   claim result <= allowed_mm and result <= 50
   claim if allowed_mm >= 0 { result >= 0 }
+  claim if terrain.has_no_mud_holes() {
+    every number in 1..tower_count { @has_followed(old self, number, direction) }
+  }
 
   end_step_mm = min(allowed_mm, @mm_per_second(tower_count, terrain))
   @towers[tower_count - 1].is_driving = allowed_mm > 0
   @towers[tower_count - 1].position_mm += end_step_mm * direction.sign
 
   for number in reverse 1..tower_count {
+    invariant every inner in 1..number { @tower(inner) == (old self).tower(inner) }
+    invariant if terrain.has_no_mud_holes() {
+      every done in number..tower_count { @has_followed(old self, done, direction) }
+    }
+
     lag_mm = @lag_mm(number, direction)
     step_mm = min(lag_mm, @mm_per_second(number, terrain))
     edit tower = @towers[number - 1]
@@ -170,10 +181,14 @@ pub fn Arm.start_inner_motors(edit self) {
     @tower(number).position_mm == (old self).tower(number).position_mm
   }
 
+  claim if (old self).has_slack() { @has_slack() }
+
   for number in 1..tower_count { @towers[number - 1].is_driving = true }
 }
 
 pub fn Arm.stop_motors(edit self) {
+  claim if (old self).has_slack() { @has_slack() }
+
   for edit tower in @towers { tower.is_driving = false }
 }
 

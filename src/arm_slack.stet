@@ -9,6 +9,10 @@ spec fn Arm.exact_lag_mm(self, number: InnerTowerNumber, direction: Direction) -
   (line_mm - @tower(number).position_mm) * direction.sign
 }
 
+spec fn Arm.lags_at_most(self, limit_mm: Int, direction: Direction) -> Bool {
+  every number in 1..tower_count { @exact_lag_mm(number, direction) <= limit_mm }
+}
+
 // How far the towers beyond this one are behind their lines, in all. Its outer neighbor has no
 // further than that to go.
 spec fn Arm.outer_lag_mm(self, number: InnerTowerNumber, direction: Direction) -> Int {
@@ -21,14 +25,19 @@ spec fn Arm.outer_lag_mm(self, number: InnerTowerNumber, direction: Direction) -
 // 20 mm a second.
 spec fn loss_mm(number: InnerTowerNumber) -> Int { 50 * number / (number + 1) + 1 - 20 }
 
-// Each tower stays within 500 mm, even if it loses all that it can while those beyond it catch up.
-// It may not start until it's 50 mm behind.
+// A tower stays within 500 mm, even if it loses all that it can while those beyond it catch up. It
+// may not start until it's 50 mm behind.
+spec fn Arm.has_slack_at(self, number: InnerTowerNumber, direction: Direction) -> Bool {
+  loss_mm(number) * @outer_lag_mm(number, direction)
+    <= 50 * (500 - max(@exact_lag_mm(number, direction), 50))
+}
+
 spec fn Arm.has_slack_going(self, direction: Direction) -> Bool {
   opaque
-  every number in 1..tower_count {
-    loss_mm(number) * @outer_lag_mm(number, direction)
-      <= 50 * (500 - max(@exact_lag_mm(number, direction), 50))
-  }
+
+  claim if result { @lags_at_most(500, direction) }
+
+  every number in 1..tower_count { @has_slack_at(number, direction) }
 }
 
 // The arm may turn back at any time.
@@ -39,4 +48,103 @@ pub spec fn Arm.has_slack(self) -> Bool {
 pub proof fn a_nearly_straight_arm_has_slack(arm: Arm) {
   require every number in 1..tower_count { -100 <= arm.exact_lag_mm(number, :forward) <= 100 }
   claim arm.has_slack()
+}
+
+spec fn Arm.gone_mm(self, before: Arm, number: TowerNumber, direction: Direction) -> Int {
+  (@tower(number).position_mm - before.tower(number).position_mm) * direction.sign
+}
+
+// What a second does to a tower that isn't in a mud hole. It doesn't pass its line, and it makes at
+// least 20 mm unless it ends up near it.
+spec fn Arm.has_followed(
+  self,
+  before: Arm,
+  number: InnerTowerNumber,
+  direction: Direction,
+) -> Bool {
+  (gone_mm, lag_mm) = (@gone_mm(before, number, direction), @exact_lag_mm(number, direction))
+  0 <= gone_mm <= 50 and (gone_mm == 0 or lag_mm >= 0) and (gone_mm >= 20 or lag_mm < 50)
+}
+
+// What that second does to its lag, both ways.
+spec fn Arm.has_lost_little(
+  self,
+  before: Arm,
+  number: InnerTowerNumber,
+  direction: Direction,
+) -> Bool {
+  (was_mm, lag_mm) = (before.exact_lag_mm(number, direction), @exact_lag_mm(number, direction))
+  (gone_mm, pull_mm) =
+    (@gone_mm(before, number, direction), @gone_mm(before, number + 1, direction))
+  back = direction.reversed()
+  max(lag_mm, 0) <= max(was_mm, 0) + pull_mm - gone_mm
+    and 50 * max(lag_mm, 50) <= 50 * max(was_mm, 50) + loss_mm(number) * pull_mm
+    and @exact_lag_mm(number, back) <= max(before.exact_lag_mm(number, back), 0)
+}
+
+proof fn a_follower_loses_little(
+  before: Arm,
+  after: Arm,
+  number: InnerTowerNumber,
+  direction: Direction,
+) {
+  require after.has_followed(before, number, direction)
+  require 0 <= after.gone_mm(before, number + 1, direction) <= 50
+  claim after.has_lost_little(before, number, direction) by {
+    cases number
+    cases direction
+  }
+}
+
+proof fn losing_little_keeps_slack(
+  before: Arm,
+  after: Arm,
+  number: InnerTowerNumber,
+  direction: Direction,
+) {
+  require before.has_slack_at(number, direction)
+  require [1, 2, 3, 4, 5, 6].all(each => after.has_lost_little(before, each, direction))
+  require after.has_kept_together(before, direction)
+  claim after.has_slack_at(number, direction)
+
+  (was_mm, outer_mm) =
+    (before.outer_lag_mm(number, direction), after.outer_lag_mm(number, direction))
+  pull_mm = after.gone_mm(before, number + 1, direction)
+  end_mm = after.gone_mm(before, 7, direction)
+
+  // The towers beyond it have as much less to make up as its neighbor has gained on the end tower.
+  prove outer_mm + pull_mm <= was_mm + end_mm by { cases number }
+  prove loss_mm(number) * (outer_mm + pull_mm) <= loss_mm(number) * (was_mm + end_mm) by {
+    cases number
+  }
+
+  prove after.has_lost_little(before, number, direction)
+
+  // If the end tower moved, there was slack to spare.
+  if end_mm > 0 {
+    prove loss_mm(number) * (was_mm + end_mm) <= 50 * 300 by { cases number }
+    prove before.exact_lag_mm(number, direction) <= 200
+  }
+}
+
+// The end tower went at most 50 mm, and not at all if a tower was over 200 mm behind. The rest
+// followed.
+pub spec fn Arm.has_kept_together(self, before: Arm, direction: Direction) -> Bool {
+  0 <= @gone_mm(before, 7, direction) <= (if before.lags_at_most(200, direction) { 50 } else { 0 })
+    and every number in 1..tower_count { @has_followed(before, number, direction) }
+}
+
+pub proof fn keeping_together_keeps_slack(before: Arm, after: Arm, direction: Direction) {
+  claim if before.has_slack() and after.has_kept_together(before, direction) { after.has_slack() }
+
+  if before.has_slack() and after.has_kept_together(before, direction) {
+    prove every number in 1..tower_count { after.has_lost_little(before, number, direction) } by {
+      a_follower_loses_little(before, after, number, direction)
+    }
+
+    prove after.has_slack_going(direction.reversed())
+    prove every number in 1..tower_count { after.has_slack_at(number, direction) } by {
+      losing_little_keeps_slack(before, after, number, direction)
+    }
+  }
 }

@@ -50,6 +50,7 @@ pub fn Ground.soak(edit self, patch: Patch, landed_ml: Int) -> Int {
 
 pub fn Ground.dry_one_step(edit self) {
   claim every patch: Patch { @held_ml(patch) <= (old self).held_ml(patch) }
+  claim @has_no_mud_holes() == (old self).has_no_mud_holes()
 
   for sector in 0..sector_count {
     for ring in 0..ring_count {
@@ -74,6 +75,8 @@ pub spec fn Ground.has_no_mud_holes(self) -> Bool {
 
 // A tower's wheels run on the outermost ring of its span.
 pub fn Ground.grip(self, tower: TowerNumber, sector: Sector) -> Grip {
+  claim if @has_no_mud_holes() { result >= 40 }
+
   ring = tower * field.rings_per_span - 1
   excess_ml = max(@held_ml(Patch { sector, ring }) - firm_mm * ml_per_mm(ring), 0)
   slip_percent = excess_ml * slip_percent_per_mm / ml_per_mm(ring)

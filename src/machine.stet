@@ -142,7 +142,7 @@ pub type Machine {
 
   // Until a plain run is started or a mud hole is dug, nothing brings on a fault, however wet the
   // ground gets.
-  claim every pub method except [start, set_mud_hole] {
+  claim every method except [start, set_mud_hole] {
     if (old self).is_safe_from_faults() { @is_safe_from_faults() }
   }
 
@@ -381,6 +381,7 @@ fn Machine.travel(edit self) {
 
   @is_open = [false; ring_count]
   moved_mm = @arm.drive(@direction, @step_limit_mm(), @ground)
+  proof arm.keeping_together_keeps_slack(old @arm, @arm, @direction)
   @cycle.moved_mm += moved_mm
   if moved_mm > 0 { @cycle.heading = @direction }
   @travel_left_mm = @travel_left_mm.map(left => left - moved_mm)
@@ -635,6 +636,7 @@ pub fn Machine.run_for(edit self, seconds: Int) {
 
   for passed in 0..seconds {
     invariant if old @mode is :flushing(left) { @has_flushed(old self, min(passed, left)) }
+    invariant if (old self).is_safe_from_faults() { @is_safe_from_faults() }
     invariant if (old self).is_on_plan() { @is_on_plan() }
     invariant if (old self).has_job_on_plan(old @cycle.seconds) { @has_kept_to_job(old self) }
 
