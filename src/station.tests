@@ -59,6 +59,28 @@ test "time that a suspended server missed is made up a day at a time" {
   }
 }
 
+test "a run that's started as a suspended server wakes uses only its own time" {
+  (asleep, seconds) = each((100s, 86_400), (10s, 36_000))
+  started = Clock.monotonic()
+  var station = Station(3600, started)
+  expect station.hear("1 map 0-71/0-27=5", started) == "ok 1\n"
+
+  (awake, poll) = (started + asleep, "0 status".pad_end(400))
+  expect station.hear(poll, awake).lines().has("time {seconds}")
+  expect station.hear("2 start forward", awake) == "ok 2\n"
+  expect station.hear("3 stop", awake + 1s) == "ok 3\n"
+  status = station.hear(poll, awake + 1s)
+  expect status.lines().has("time {seconds + 3600}")
+  expect status.lines().has("meter_l 180633.600")
+}
+
+test "seconds that fell due within the last millisecond pass before a change too" {
+  started = Clock.monotonic()
+  var station = Station(3600, started)
+  expect station.hear("1 start forward", started + 999us) == "ok 1\n"
+  expect station.machine.seconds == 3
+}
+
 type Port = u16 where 1 <= it <= 3
 type Number = u64 where it <= 3
 type Pause = Int where 0 <= it <= 130
