@@ -632,9 +632,11 @@ fn Machine.tick(edit self) {
 }
 
 pub fn Machine.run_for(edit self, seconds: Int) {
+  claim @seconds == old @seconds + max(seconds, 0)
   claim if old @mode is :flushing(left) { @has_flushed(old self, min(max(seconds, 0), left)) }
 
   for passed in 0..seconds {
+    invariant @seconds == old @seconds + passed
     invariant if old @mode is :flushing(left) { @has_flushed(old self, min(passed, left)) }
     invariant if (old self).is_safe_from_faults() { @is_safe_from_faults() }
     invariant if (old self).is_on_plan() { @is_on_plan() }

@@ -20,6 +20,9 @@ pub type Station {
   // So the machine's claims about jobs apply, whatever requests have come.
   claim @machine.is_on_plan()
 
+  // A second that has been settled never falls due again.
+  claim every method { @paced_seconds >= old @paced_seconds }
+
 pub fn Station.new(time_scale: TimeScale, now: MonotonicTime) -> Station {
   Station { machine: Machine(), time_scale, started: now }
 }
@@ -28,10 +31,19 @@ pub fn Station.visit_tables(edit self, edit visitor: Visitor) {
   @callers.visit_tables(edit visitor)
 }
 
+// The simulated seconds that have fallen due by `now`, and are still to be settled.
+spec fn Station.due_seconds(self, now: MonotonicTime) -> Int {
+  max((now - @started).micros() * @time_scale / 1_000_000 - @paced_seconds, 0)
+}
+
 // After the process has been suspended, the backlog is worked off over several calls, so that
 // none of them holds the server for long.
 pub fn Station.catch_up(edit self, now: MonotonicTime) {
   claim @callers.keeps_recent(old @callers, now)
+
+  // Just what's due is simulated, up to a day of it, and none is left for later.
+  claim @machine.seconds == old @machine.seconds + min((old self).due_seconds(now), 86_400)
+  claim @paced_seconds == old @paced_seconds + (old self).due_seconds(now)
 
   @callers.forget_silent(now)
   due = (now - @started).ms() * @time_scale / 1000
@@ -49,6 +61,9 @@ pub fn Station.answer(edit self, caller: Endpoint, received: Request, now: Monot
 }
 
 fn Station.respond(edit self, caller: Endpoint, received: Request, now: MonotonicTime) -> Text {
+  // So no second that was due before a request can be simulated after it.
+  proved require @due_seconds(now) == 0
+
   // A poll changes nothing, and nor does a malformed request, such as a map with one bad block.
   claim received.command() returns :change(_) or identical(self, old self)
 
