@@ -1,6 +1,6 @@
 // These tests run the real main on a simulated network and clock.
 import tasks
-import server/scenarios { checkpoint, send_sigterm, udp_connect_to, wait, write_bytes }
+import server/scenarios { checkpoint, main_host, send_sigterm, udp_connect_to, wait, write_bytes }
 
 with scenarios
 
@@ -31,6 +31,22 @@ test "simulated time passes at the chosen scale" {
     wait(60s)
     after = status("time").to_int() else panic("not a number")
     expect 600 <= after - before <= 602
+  })
+}
+
+test "callers who ask during a suspension all find one day made up, and no more follows" {
+  with_server("3600", () => {
+    for i in 0..3 { udp_connect_to("caller-{i}", 8090) }
+    before = status("time").to_int() else panic("not a number")
+    main_host().pause(100s)
+    replies =
+      tasks.map_index(3, i => write_bytes("caller-{i}", "0 status", 2m).bytes().utf8_lossy())
+    times = replies.map(reply => "{reply.lines()[1].trim_prefix("time ")}") + [status("time")]
+
+    // The polls themselves take a fraction of a real second.
+    for time in times {
+      expect time.to_int() is some(after) and 86_400 <= after - before < 88_200
+    }
   })
 }
 

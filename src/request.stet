@@ -9,7 +9,7 @@ import ./map_text
 import ./prescription { Prescription }
 import ./wind { WindKmh }
 
-pub const max_skip = 86_400
+const max_skip = 86_400
 
 pub type Skip = Int where 0 <= it <= max_skip
 

@@ -10,17 +10,20 @@ import ./request { Change, Request }
 // Simulated seconds in each real second.
 pub type TimeScale = Int where 0 <= it <= 3600
 
+// The most that's made up after the process has been suspended, so that it's soon answering again.
+const max_catch_up_seconds = 86_400
+
 pub type Station {
   machine: Machine,
   callers: Callers = Callers(),
   time_scale: TimeScale,
   started: MonotonicTime,
-  paced_seconds: Int = 0,  // simulated because real time passed, and not by a skip
+  paced_seconds: Int = 0,  // that fell due as real time passed, and were simulated or dropped
 }
   // So the machine's claims about jobs apply, whatever requests have come.
   claim @machine.is_on_plan()
 
-  // A second that has been settled never falls due again.
+  // A second that has been simulated or dropped never falls due again.
   claim every method { @paced_seconds >= old @paced_seconds }
 
 pub fn Station.new(time_scale: TimeScale, now: MonotonicTime) -> Station {
@@ -31,13 +34,12 @@ pub fn Station.visit_tables(edit self, edit visitor: Visitor) {
   @callers.visit_tables(edit visitor)
 }
 
-// The simulated seconds that have fallen due by `now`, and are still to be settled.
+// The simulated seconds that have fallen due by `now`, and are yet to be simulated or dropped.
 spec fn Station.due_seconds(self, now: MonotonicTime) -> Int {
   max((now - @started).micros() * @time_scale / 1_000_000 - @paced_seconds, 0)
 }
 
-// After the process has been suspended, the backlog is worked off over several calls, so that
-// none of them holds the server for long.
+// Time beyond the limit is dropped, since a later command would otherwise be charged with it.
 pub fn Station.catch_up(edit self, now: MonotonicTime) {
   claim @callers.keeps_recent(old @callers, now)
 
@@ -46,11 +48,10 @@ pub fn Station.catch_up(edit self, now: MonotonicTime) {
   claim @paced_seconds == old @paced_seconds + (old self).due_seconds(now)
 
   @callers.forget_silent(now)
-  due = (now - @started).ms() * @time_scale / 1000
+  due = (now - @started).micros() * @time_scale / 1_000_000
   if due <= @paced_seconds { return }
-  seconds = min(due - @paced_seconds, request.max_skip)
-  @machine.run_for(seconds)
-  @paced_seconds += seconds
+  @machine.run_for(min(due - @paced_seconds, max_catch_up_seconds))
+  @paced_seconds = due
 }
 
 pub fn Station.answer(edit self, caller: Endpoint, received: Request, now: MonotonicTime) -> Text {

@@ -50,12 +50,13 @@ test "a change takes effect when it arrives, and not at the clock's last tick" {
   expect station.machine.arm.tower_bearing(7) == 9000
 }
 
-test "time that a suspended server missed is made up a day at a time" {
+test "time that a suspended server missed is made up to a day, and the rest is dropped" {
+  (missed, made_up) = each((86_399, 86_399), (86_400, 86_400), (86_401, 86_400), (180_000, 86_400))
   started = Clock.monotonic()
-  var station = Station(3600, started)
-  for seconds in [86_400, 172_800, 180_000, 180_000] {
-    station.catch_up(started + 50s)
-    expect station.machine.seconds == seconds
+  var station = Station(1000, started)
+  for since in [0, 0, 1, 500] {
+    station.catch_up(started + 1ms * (missed + since))
+    expect station.machine.seconds == made_up + since
   }
 }
 
