@@ -434,6 +434,18 @@ fn Grower.walk_into_a_mud_hole(edit self) {
   expect_lines("status", ["mode stopped", "bearing 155.000", "meter_l 1528217.600"])
 }
 
+fn Grower.change_the_map_during_a_run(edit self) {
+  (on, off) = (" on".repeat(4), " off".repeat(4))
+  @change(["start forward", "skip 100", "map 0-71/0-27=5"])
+  expect_lines("sprinklers", ["valve{on.repeat(7)}"])
+  @change(["map 0-71/0-27=5 31/8-11=x 31/0-3=0"])
+  expect_lines("sprinklers", ["valve{on}{on}{off}{on.repeat(4)}"])
+  @change(["skip 1"])
+  expect_lines("sprinklers", ["valve{off}{on}{off}{on.repeat(4)}"])
+  @change(["stop"])
+  expect_lines("status", ["time 105101", "meter_l 1533279.232"])
+}
+
 test "a grower's day on wet ground" {
   set_time_limit(120s)
   with_server("0", () => {
@@ -441,6 +453,7 @@ test "a grower's day on wet ground" {
     grower.water_beside_a_dry_outer_track()
     grower.walk_over_wet_ground()
     grower.walk_into_a_mud_hole()
+    grower.change_the_map_during_a_run()
   })
 }
 

@@ -60,6 +60,11 @@ test "a job that's waiting shows no speed and no shares" {
     == ["share_percent{" 0.0".repeat(28)}", "valve{" off".repeat(28)}"]
 }
 
+test "a job that takes over from a plain run shows the valves that ran in the last second" {
+  machine = machine_after(["map 0-71/0-27=5", "start forward", "skip 100", "job 0 0 5"])
+  expect show(machine, :sprinklers).has("valve{" on".repeat(28)}")
+}
+
 test "a flush shows no speed, and a full share for each sprinkler that isn't excluded" {
   machine = machine_after(["map 0/0-2=20,x,5", "start forward", "flush 10", "skip 1"])
   expect show(machine, :status).has("mode flushing")
