@@ -109,6 +109,18 @@ pub type Machine {
     if old @cycle.moved_mm == 250 { @stride_sector() == (old self).stride_sector() }
   }
 
+  // The valves tell of the last second. So a command that leaves the machine working, or flushing,
+  // changes only one whose sprinkler is now over an excluded patch.
+  claim every pub method except [run_for] {
+    if ((old self).is_working() and @is_working())
+        or (old @mode is :flushing(_) and @mode is :flushing(_)) {
+      every ring in 0..ring_count {
+        @is_open[ring]
+          == ((old @is_open)[ring] and not @map.excludes(ring, @arm.sprinkler_bearing(ring)))
+      }
+    }
+  }
+
   // Only the passing of time uses water.
   claim every method except [run_for, tick, work, water, sprinkle, flush_for_a_second, pour] {
     @ledger == old @ledger
