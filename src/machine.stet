@@ -242,7 +242,7 @@ pub fn Machine.cycle_seconds(self) -> Int {
   longest
 }
 
-// A run's sprinklers stay shut until the next second has checked them against the new map.
+// A sprinkler whose patch it excludes is shut at once. The others follow it from the next second.
 pub fn Machine.load_map(edit self, take map: Prescription) fails Refusal {
   claim fails == (old self).has_open_job()
   claim if fails { identical(self, old self) }
@@ -255,8 +255,7 @@ pub fn Machine.load_map(edit self, take map: Prescription) fails Refusal {
   proof none_gets_too_much(self)
   if @has_open_job() { fail :job_open }
   for ring in 0..ring_count {
-    is_excluded = map.wanted(@arm.patch_under(ring)) is :excluded
-    if is_excluded or @mode is not :flushing(_) { @is_open[ring] = false }
+    if map.wanted(@arm.patch_under(ring)) is :excluded { @is_open[ring] = false }
   }
 
   @backlog.cancel_changed(@map, map)

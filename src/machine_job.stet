@@ -76,7 +76,6 @@ spec fn Machine.is_safe_from_faults(self) -> Bool {
 
 // Forgets the water that's owed, and the rest of the current stride.
 fn Machine.drop_owed_water(edit self) {
-  @is_open = [false; ring_count]
   @backlog = Backlog()
   @cycle = Cycle {}
 }
@@ -102,6 +101,7 @@ pub fn Machine.begin_job(edit self, order: Order) fails Refusal {
   approach = order.arc.approach(@arm.tower(tower_count).position_mm)
   planned = jobs.plan(order, @map, approach.first_pass, @reading()) else fail :nothing_to_water
 
+  if @mode is :flushing(_) { @stop() }
   @drop_owed_water()
   @job = planned
   @piped = proof_only(Piped {})
