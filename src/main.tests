@@ -446,6 +446,13 @@ fn Grower.change_the_map_during_a_run(edit self) {
   expect_lines("status", ["time 105101", "meter_l 1533279.232"])
 }
 
+fn repeat_a_change_after_the_next() {
+  udp_connect_to("bob", 8090)
+  replies = ["2001 skip 100", "2002 wind 5", "2001 skip 100"].map(text => send("bob", text))
+  expect replies == ["ok 2001\n", "ok 2002\n", "error 2001 stale\n"]
+  expect status("time") == "106201"
+}
+
 test "a grower's day on wet ground" {
   set_time_limit(120s)
   with_server("0", () => {
@@ -454,6 +461,8 @@ test "a grower's day on wet ground" {
     grower.walk_over_wet_ground()
     grower.walk_into_a_mud_hole()
     grower.change_the_map_during_a_run()
+    grower.change(["skip 1000"])
+    repeat_a_change_after_the_next()
   })
 }
 

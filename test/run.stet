@@ -117,21 +117,42 @@ fn fill_the_table_of_callers(edit caller: Caller, port: net.Port) {
   _ = caller.ask("stop")
 }
 
-fn main() {
+// The system hands some of the closed sockets' ports out again, which rising numbers make harmless.
+fn skip_from_a_thousand_sockets(edit caller: Caller, port: net.Port) {
+  for last_number in 0..1000 {
+    var script = Caller { socket: connect(port), number: last_number }
+    _ = script.ask("skip 1")
+  }
+
+  if values(caller.ask("status"), "time") != ["1000"] { panic("a skip was dropped") }
+}
+
+fn connect(port: net.Port) -> net.Socket {
+  :ok(socket) = Udp.connect("127.0.0.1", port) else panic("couldn't open a socket")
+  socket
+}
+
+fn with_fresh_server<E>(port: net.Port, session: fn(edit Caller) fails E) {
   program = Env.get("PROGRAM") else panic("PROGRAM isn't set")
-  port = settings.port("PORT") else panic("PORT isn't set")
   command = exec.any_program(program, ["--listen", "127.0.0.1:{port}", "--time-scale", "0"])
   :started(server) = exec.start(command, exec.Start { output: :pipe, error: :inherit })
     else panic("the server didn't start")
   if Exec.stream(server, :output)?.next() is none { panic("the server didn't start") }
 
-  :ok(socket) = Udp.connect("127.0.0.1", port) else panic("couldn't open a socket")
-  var caller = Caller { socket }
-  water_a_turn(edit caller)
-  send_the_largest_requests(edit caller)
-  run_the_longest_job(edit caller)
-  run_the_longest_flush(edit caller)
-  fill_the_table_of_callers(edit caller, port)
+  var caller = Caller { socket: connect(port) }
+  session(edit caller)
 
   if exec.stop(server, :term, 10s) is not :exited(0) { panic("the server didn't stop cleanly") }
+}
+
+fn main() {
+  port = settings.port("PORT") else panic("PORT isn't set")
+  with_fresh_server(port, caller => skip_from_a_thousand_sockets(edit caller, port))
+  with_fresh_server(port, caller => {
+    water_a_turn(edit caller)
+    send_the_largest_requests(edit caller)
+    run_the_longest_job(edit caller)
+    run_the_longest_flush(edit caller)
+    fill_the_table_of_callers(edit caller, port)
+  })
 }
