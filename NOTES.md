@@ -1,9 +1,7 @@
 # Notes
 
 ## Open questions about the spec
-- Should a flush run a sprinkler that's over an excluded patch? Its ticket says that every sprinkler
-  runs, but rule 2 says never there. Rule 2 is kept: that sprinkler stays shut, with a share of 0.0,
-  and the others flush. So to clear its nozzle, move the arm first.
+None.
 
 ## Rules that must always hold
 1. A tower too far out of line stops both the motion and the water.
@@ -17,7 +15,11 @@
 8. None of a job's water runs off.
 9. No tower moves during a flush, and a flush never outlasts its seconds.
 10. A flush's water is extra, and doesn't count toward a depth. A run that it cuts short, and that's
-    then started again, gives each patch from the pipe what it would have after a `stop`.
+    then started again in the same direction, gives each patch from the pipe what it would have
+    after a `stop`.
+11. On a field with no mud holes a job never faults, however wet the ground is, unless a plain run
+    or a mud hole had already left a tower over 100 mm out of line.
+12. A second that was due before a command arrived is never simulated after it.
 
 Rules 1 to 6 hold during a job or a flush too.
 
@@ -52,12 +54,14 @@ Rules 1 to 6 hold during a job or a flush too.
   ground, and are 0 unless it's running and not waiting. A sprinkler that's waiting to reach its
   patch has a share of 0, and making up shows only in `valve`. `motor` and `valve` tell of the last
   second, but are off as soon as the machine stops, a job begins to wait, or a flush begins or ends.
-- A map that's loaded during a flush shuts the sprinklers that it excludes at once, and those that
-  it no longer excludes join in from the next second. The other valves stay on, as they all do
-  through a `wind` or a second `flush`.
-- A flush's water can make a tower slip, like any other. The next run may then be slower, or fault.
-  If it turns back at a sector's edge, it may also pay some owed water there that would have stayed
-  owed. What's called for doesn't change.
+- A map that's loaded during a run or a flush shuts the sprinklers that it excludes at once, and the
+  others follow it from the next second. Until then their valves stay as they were, as they all do
+  through a `wind`, a second `flush`, or a `start` or `job` that replaces a plain run.
+- While a job holds its end tower for one that's behind, the end tower's `motor` is off. If that's
+  at a sector's edge, the pass has begun the sector, and doesn't wait for room there again.
+- A flush's water can make a tower slip, like any other. The next plain run may then be slower, or
+  fault. If it turns back at a sector's edge, it may also pay some owed water there that would have
+  stayed owed. What's called for doesn't change.
 - With no job open, a map can be replaced, and a run reversed, without stopping. A new `start`
   replaces the old one's degrees, and counts from where the arm is. A stride that one run began is
   finished by the next, and is watered only once.
@@ -79,4 +83,3 @@ Rules 1 to 6 hold during a job or a flush too.
   whole millimeter a second, so a grip of 99 is as fast as 100.
 - An end tower with no grip at all is a fault too, although the arm stays straight.
 - `stop` doesn't clear a fault, and the machine stays stopped after a repair.
-- Time that the server missed while it was suspended is made up, a simulated day at a time.
