@@ -90,10 +90,7 @@ proof fn a_follower_loses_little(
 ) {
   require after.has_followed(before, number, direction)
   require 0 <= after.gone_mm(before, number + 1, direction) <= 50
-  claim after.has_lost_little(before, number, direction) by {
-    cases number
-    cases direction
-  }
+  claim after.has_lost_little(before, number, direction)
 }
 
 proof fn losing_little_keeps_slack(
