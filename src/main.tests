@@ -204,6 +204,11 @@ fn expect_lines(command: Str, lines: [Str]) {
   for line in lines { expect reply.lines().has(line) }
 }
 
+fn expect_every_valve_and_motor_off() {
+  expect poll("sprinklers", "valve").count("off") == 28
+  expect send("ann", "0 towers").count("motor off") == 7
+}
+
 fn Grower.ask_too_early(edit self) {
   expect send("ann", "0 progress") == "ok 0\nstate none\n"
   @expect_refusal("nothing_to_water", ["job 0 71 25"])
@@ -463,6 +468,92 @@ test "a grower's day on wet ground" {
     grower.change_the_map_during_a_run()
     grower.change(["skip 1000"])
     repeat_a_change_after_the_next()
+  })
+}
+
+test "a job holds its end tower for a second, while the other towers and the water go on" {
+  with_server("0", () => {
+    var grower = Grower {}
+    grower.change(["map 0-71/0-23=30", "job 0 0 5", "skip 3346"])
+    expect_lines("status", ["bearing 3.900", "meter_l 123346.944"])
+    expect poll("towers", "tower 6").contains(" offset_mm -202 ")
+
+    grower.change(["skip 1"])
+    expect_lines("status", ["bearing 3.900", "meter_l 123383.808", "speed_percent 100.0"])
+    expect poll("towers", "tower 6").contains(" offset_mm -162 ")
+    for tower in 1..=6 {
+      expect poll("towers", "tower {tower}").contains(" motor on ")
+    }
+
+    expect poll("towers", "tower 7").contains(" motor off ")
+    expect_lines("progress", ["state watering", "pass 5 of 6"])
+  })
+}
+
+test "a job stops a millimeter short of an excluded patch until its pulse has ended" {
+  with_server("0", () => {
+    var grower = Grower {}
+    grower.change(["map 0/0-27=10 1/27=x", "job 0 0 10", "skip 1399"])
+    expect_lines("status", ["mode running", "bearing 4.999"])
+    expect poll("sprinklers", "valve").count("on") == 28
+
+    grower.change(["skip 2"])
+    expect_lines("status", ["mode stopped", "bearing 5.000"])
+    expect_lines("progress", ["state done", "ended 1401", "meter_l 70246.400"])
+  })
+}
+
+test "a job that replaces a plain run, and has to wait at once, brings the machine to rest" {
+  with_server("0", () => {
+    var grower = Grower {}
+    grower.change(["map 0-71/0-27=5", "start forward", "skip 700", "wind 10"])
+    expect poll("sprinklers", "valve").count("on") == 28
+
+    grower.change(["job 1 1 5 9"])
+    expect status("mode") == "running" and poll("progress", "state") == "waiting_wind"
+    expect_every_valve_and_motor_off()
+
+    grower.change(["wind 9", "skip 700"])
+    expect_lines("progress", ["state done", "ended 1400", "meter_l 35123.200", "wind_l 1580.544"])
+  })
+}
+
+test "the valves go off between a flush and a run, but not between two runs" {
+  with_server("0", () => {
+    var grower = Grower {}
+    grower.change(["map 0-71/0-27=5", "flush 100", "skip 10", "start forward"])
+    expect poll("sprinklers", "valve").count("off") == 28
+
+    grower.change(["skip 10", "start backward"])
+    expect poll("sprinklers", "valve").count("on") == 28
+
+    grower.change(["flush 100"])
+    expect_every_valve_and_motor_off()
+    expect_lines("status", ["mode flushing", "direction backward"])
+    expect_lines("status", ["bearing 0.071", "meter_l 1003.520"])
+  })
+}
+
+test "an end tower with a grip of 99 is as fast as ever, and one with 98 isn't" {
+  with_server("0", () => {
+    var grower = Grower {}
+    grower.change(["mud 7 0 99", "start forward 1", "skip 140"])
+    expect_lines("status", ["mode stopped", "bearing 1.000"])
+
+    grower.change(["mud 7 0 98", "start forward 1", "skip 140"])
+    expect_lines("status", ["mode running", "bearing 1.835", "speed_percent 100.0"])
+  })
+}
+
+test "the highest number is 2^64 - 1, and the numbers don't wrap after it" {
+  with_server("0", () => {
+    expect send("ann", "18446744073709551616 status") == ""
+    for text in ["18446744073709551615 skip 5", "18446744073709551615 skip 5\n"] {
+      expect send("ann", text) == "ok 18446744073709551615\n"
+    }
+
+    expect send("ann", "0 stop") == "error 0 stale\n"
+    expect status("time") == "5"
   })
 }
 
