@@ -25,6 +25,41 @@ fn poll(command: Str, name: Str) -> Text {
 
 fn status(name: Str) -> Text { poll("status", name) }
 
+fn expect_lines(command: Str, lines: [Str]) {
+  reply = send("ann", "0 {command}")
+  for line in lines { expect reply.lines().has(line) }
+}
+
+fn expect_every_valve_and_motor_off() {
+  expect poll("sprinklers", "valve").count("off") == 28
+  expect send("ann", "0 towers").count("motor off") == 7
+}
+
+fn to_ml(liters: Str) -> Int { liters.replace(".", "").to_int() else panic("not a number") }
+
+// Numbers Ann's changes. A test writes its own numbers only if it's about the numbers, or about the
+// exact datagram.
+type Grower { number: Int = 0 }
+
+fn Grower.change(edit self, commands: [Str]) {
+  for command in commands {
+    @number += 1
+    expect send("ann", "{@number} {command}") == "ok {@number}\n"
+  }
+}
+
+fn Grower.expect_refusal(edit self, reason: Str, commands: [Str]) {
+  for command in commands {
+    @number += 1
+    expect send("ann", "{@number} {command}") == "error {@number} {reason}\n"
+  }
+}
+
+// Sends the latest change again, as if its reply had been lost.
+fn Grower.repeat(self, command: Str) {
+  expect send("ann", "{@number} {command}") == "ok {@number}\n"
+}
+
 test "simulated time passes at the chosen scale" {
   with_server("10", () => {
     before = status("time").to_int() else panic("not a number")
@@ -53,20 +88,21 @@ test "callers who ask during a suspension all find one day made up, and no more 
 test "a paused machine moves only by skips" {
   with_server("0", () => {
     wait(60s)
-    expect send("ann", "1 skip 90\n") == "ok 1\n"
+    var grower = Grower {}
+    grower.change(["skip 90\n"])
     expect status("time") == "90"
   })
 }
 
 test "polls show where the towers are" {
   with_server("0", () => {
-    expect send("ann", "1 start backward") == "ok 1\n"
-    expect send("ann", "2 skip 140") == "ok 2\n"
+    var grower = Grower {}
+    grower.change(["start backward", "skip 140"])
     expect status("mode") == "running" and status("direction") == "backward"
     expect status("bearing") == "359.000"
     expect poll("towers", "tower 7") == "bearing 359.000 offset_mm 0 motor on grip 100"
 
-    expect send("ann", "4 stop") == "ok 4\n"
+    grower.change(["stop"])
     expect status("mode") == "stopped"
     expect send("ann", "5 towers").count("motor off") == 7
   })
@@ -74,9 +110,9 @@ test "polls show where the towers are" {
 
 test "the session in README.md gets the reply that's shown there" {
   with_server("0", () => {
-    changes = ["map 0-71/0-27=10 2-3/8-11=x", "wind 12", "mud 5 6 0", "start forward 360"]
-    for at, change in changes { expect send("ann", "{at + 1} {change}") == "ok {at + 1}\n" }
-    expect send("ann", "5 skip 10000") == "ok 5\n"
+    var grower = Grower {}
+    grower.change(["map 0-71/0-27=10 2-3/8-11=x", "wind 12", "mud 5 6 0"])
+    grower.change(["start forward 360", "skip 10000"])
     expect send("ann", "6 status") == """
       ok 6
       time 10000
@@ -97,28 +133,27 @@ test "the session in README.md gets the reply that's shown there" {
 
 test "a map replaces the last one, whole or not at all" {
   with_server("0", () => {
-    expect send("ann", "1 map 3/0-27=9 3/1-2=x,4") == "ok 1\n"
+    var grower = Grower {}
+    grower.change(["map 3/0-27=9 3/1-2=x,4"])
     expect poll("sector 3", "wanted_mm") == "9 x 4{" 9".repeat(25)}"
 
-    expect send("ann", "2 map 3/0-27=5 3/28=x") == "error 2 bad_arguments\n"
-    expect send("ann", "3 map") == "error 3 bad_arguments\n"
+    grower.expect_refusal("bad_arguments", ["map 3/0-27=5 3/28=x", "map"])
     expect poll("sector 3", "wanted_mm").starts_with("9 x 4 ")
 
-    expect send("ann", "4 map 3/0=1") == "ok 4\n"
+    grower.change(["map 3/0=1"])
     expect poll("sector 3", "wanted_mm") == "1{" 0".repeat(27)}"
   })
 }
 
 test "polls show the speed, each sprinkler's share and the water applied" {
   with_server("0", () => {
-    expect send("ann", "1 map 0/25-27=x,5,20") == "ok 1\n"
-    expect send("ann", "2 start forward 5") == "ok 2\n"
-    expect send("ann", "3 skip 10") == "ok 3\n"
+    var grower = Grower {}
+    grower.change(["map 0/25-27=x,5,20", "start forward 5", "skip 10"])
     expect status("speed_percent") == "25.0"
     expect poll("sprinklers", "share_percent").ends_with(" 0.0 25.0 100.0")
     expect poll("sprinklers", "valve").ends_with(" off off on")
 
-    expect send("ann", "4 skip 3600") == "ok 4\n"
+    grower.change(["skip 3600"])
     expect status("mode") == "stopped" and status("speed_percent") == "0.0"
 
     // The last stride takes the outermost sprinkler to the sector's edge, where it ends its pulse.
@@ -128,14 +163,10 @@ test "polls show the speed, each sprinkler's share and the water applied" {
   })
 }
 
-fn to_ml(liters: Str) -> Int { liters.replace(".", "").to_int() else panic("not a number") }
-
 test "the liters that polls show add up to the meter's" {
   with_server("0", () => {
-    expect send("ann", "1 map 0-71/0-27=13 0-1/5-9=47 71/3=x") == "ok 1\n"
-    expect send("ann", "2 wind 17") == "ok 2\n"
-    expect send("ann", "3 start forward") == "ok 3\n"
-    expect send("ann", "4 skip 20000") == "ok 4\n"
+    var grower = Grower {}
+    grower.change(["map 0-71/0-27=13 0-1/5-9=47 71/3=x", "wind 17", "start forward", "skip 20000"])
 
     var patches_ml = 0
     for sector in 0..72 {
@@ -150,63 +181,33 @@ test "the liters that polls show add up to the meter's" {
 
 test "polls show which towers are in mud" {
   with_server("0", () => {
+    var grower = Grower {}
     expect status("mud") == "none"
-    expect send("ann", "1 mud 2 0 60") == "ok 1\n"
-    expect send("ann", "2 mud 5 0 90") == "ok 2\n"
-    expect send("ann", "3 mud 6 1 10") == "ok 3\n"
+    grower.change(["mud 2 0 60", "mud 5 0 90", "mud 6 1 10"])
     expect status("mud") == "2 5"
     expect poll("towers", "tower 2").ends_with(" grip 60")
 
-    expect send("ann", "4 mud 2 0 100") == "ok 4\n"
+    grower.change(["mud 2 0 100"])
     expect status("mud") == "5"
-    expect send("ann", "5 mud 0 0 50") == "error 5 bad_arguments\n"
+    grower.expect_refusal("bad_arguments", ["mud 0 0 50"])
   })
 }
 
 test "a fault lasts until it's repaired" {
   with_server("0", () => {
-    expect send("ann", "1 repair") == "error 1 no_fault\n"
-    expect send("ann", "2 mud 4 0 0") == "ok 2\n"
-    expect send("ann", "3 start forward") == "ok 3\n"
-    expect send("ann", "4 skip 60") == "ok 4\n"
+    var grower = Grower {}
+    grower.expect_refusal("no_fault", ["repair"])
+    grower.change(["mud 4 0 0", "start forward", "skip 60"])
     expect status("mode") == "faulted out_of_line 4" and status("mud") == "4"
 
-    expect send("ann", "5 stop") == "ok 5\n"
-    expect send("ann", "6 start backward") == "error 6 needs_repair\n"
+    grower.change(["stop"])
+    grower.expect_refusal("needs_repair", ["start backward"])
 
-    expect send("ann", "7 repair") == "ok 7\n"
+    grower.change(["repair"])
     expect status("mode") == "stopped" and status("mud") == "none"
-    expect send("ann", "8 start forward") == "ok 8\n"
-    expect send("ann", "9 skip 600") == "ok 9\n"
+    grower.change(["start forward", "skip 600"])
     expect status("mode") == "running"
   })
-}
-
-// Numbers Ann's changes.
-type Grower { number: Int = 0 }
-
-fn Grower.change(edit self, commands: [Str]) {
-  for command in commands {
-    @number += 1
-    expect send("ann", "{@number} {command}") == "ok {@number}\n"
-  }
-}
-
-fn Grower.expect_refusal(edit self, reason: Str, commands: [Str]) {
-  for command in commands {
-    @number += 1
-    expect send("ann", "{@number} {command}") == "error {@number} {reason}\n"
-  }
-}
-
-fn expect_lines(command: Str, lines: [Str]) {
-  reply = send("ann", "0 {command}")
-  for line in lines { expect reply.lines().has(line) }
-}
-
-fn expect_every_valve_and_motor_off() {
-  expect poll("sprinklers", "valve").count("off") == 28
-  expect send("ann", "0 towers").count("motor off") == 7
 }
 
 fn Grower.ask_too_early(edit self) {
@@ -218,7 +219,7 @@ fn Grower.ask_too_early(edit self) {
 
 fn Grower.begin_a_job(edit self) {
   @change(["map 0-71/0-27=50 3/8-11=x", "job 2 3 25 20"])
-  expect send("ann", "{@number} job 2 3 25 20") == "ok {@number}\n"
+  @repeat("job 2 3 25 20")
   @change(["skip 700"])
   expect_lines("progress", ["state positioning", "pass 1 of 2", "began 0", "ended none"])
   expect_lines("progress", ["planned_l 666624.000", "meter_l 0.000"])
@@ -319,12 +320,13 @@ test "a grower's jobs, one after another on the same field" {
 
 test "of callers that ask for a job at once, one gets it, and its repeat doesn't begin another" {
   with_server("0", () => {
-    expect send("ann", "1 map 0-71/0-27=5") == "ok 1\n"
+    var grower = Grower {}
+    grower.change(["map 0-71/0-27=5"])
     for i in 0..3 { udp_connect_to("caller-{i}", 8090) }
     replies = simulate(only: [], () => tasks.map_index(3, i => send("caller-{i}", "1 job 0 0 5")))
     expect replies.sorted() == ["error 1 job_open\n", "error 1 job_open\n", "ok 1\n"]
 
-    expect send("ann", "2 cancel") == "ok 2\n"
+    grower.change(["cancel"])
     for i, reply in replies { expect send("caller-{i}", "1 job 0 0 5") == reply }
     expect poll("progress", "state") == "cancelled"
   })
@@ -346,7 +348,7 @@ fn Grower.flush_a_dry_field(edit self) {
 
 fn Grower.stop_a_flush_in_the_wind(edit self) {
   @change(["wind 20", "flush 600"])
-  expect send("ann", "{@number} flush 600") == "ok {@number}\n"
+  @repeat("flush 600")
   @change(["skip 100", "stop", "skip 100"])
   expect_lines("status", ["mode stopped", "meter_l 12042.240", "map_l 11540.480", "wind_l 501.760"])
 }
@@ -399,11 +401,12 @@ test "a grower's flushes, one after another on the same field" {
 
 test "callers that flush at once share one flush, and their repeats don't make it last longer" {
   with_server("0", () => {
+    var grower = Grower {}
     for i in 0..3 { udp_connect_to("caller-{i}", 8090) }
-    for number in 1..=2 {
+    for _ in 0..2 {
       replies = simulate(only: [], () => tasks.map_index(3, i => send("caller-{i}", "1 flush 140")))
       expect replies.all(reply => reply == "ok 1\n")
-      expect send("ann", "{number} skip 100") == "ok {number}\n"
+      grower.change(["skip 100"])
     }
 
     expect_lines("status", ["mode stopped", "meter_l 7024.640"])
@@ -451,13 +454,6 @@ fn Grower.change_the_map_during_a_run(edit self) {
   expect_lines("status", ["time 105101", "meter_l 1533279.232"])
 }
 
-fn repeat_a_change_after_the_next() {
-  udp_connect_to("bob", 8090)
-  replies = ["2001 skip 100", "2002 wind 5", "2001 skip 100"].map(text => send("bob", text))
-  expect replies == ["ok 2001\n", "ok 2002\n", "error 2001 stale\n"]
-  expect status("time") == "106201"
-}
-
 test "a grower's day on wet ground" {
   set_time_limit(120s)
   with_server("0", () => {
@@ -466,8 +462,6 @@ test "a grower's day on wet ground" {
     grower.walk_over_wet_ground()
     grower.walk_into_a_mud_hole()
     grower.change_the_map_during_a_run()
-    grower.change(["skip 1000"])
-    repeat_a_change_after_the_next()
   })
 }
 
@@ -566,6 +560,14 @@ test "a change that comes twice is made once, and one that comes late isn't made
     expect send("ann", "2 start forward") == "error 2 stale\n"
     expect send("ann", "3 start forward") == "error 3 stale\n"
     expect status("mode") == "stopped"
+  })
+}
+
+test "a repeat that comes after the next change is stale, although it was made the first time" {
+  with_server("0", () => {
+    replies = ["2001 skip 100", "2002 wind 5", "2001 skip 100"].map(text => send("ann", text))
+    expect replies == ["ok 2001\n", "ok 2002\n", "error 2001 stale\n"]
+    expect status("time") == "100"
   })
 }
 
