@@ -1,12 +1,10 @@
-fn caller_at(port: u16) -> Endpoint { Endpoint { address: :v4(1), port } }
+import ./helpers { request_from }
 
-fn stop_request(number: Int) -> Request {
-  request.read("{number} stop") else panic("that's a request")
-}
+fn caller_at(port: u16) -> Endpoint { Endpoint { address: :v4(1), port } }
 
 test "a full table turns away new callers only, until the quietest is forgotten" {
   start = Clock.monotonic()
-  (first, second) = (stop_request(1), stop_request(2))
+  (first, second) = (request_from("1 stop"), request_from("2 stop"))
   var callers = Callers(2)
   callers.remember(caller_at(1), first, "ok 1\n", start)
   callers.remember(caller_at(2), first, "ok 1\n", start + 1s)
@@ -24,7 +22,7 @@ test "a full table turns away new callers only, until the quietest is forgotten"
 
 test "there's room for 100,000 callers" {
   set_time_limit(120s)
-  (now, first) = (Clock.monotonic(), stop_request(1))
+  (now, first) = (Clock.monotonic(), request_from("1 stop"))
   var callers = Callers()
   for count in 0..100_000 {
     caller = Endpoint { address: :v4(u32(count)), port: 9 }

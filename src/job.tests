@@ -1,10 +1,9 @@
-import ./map_text
+import ./helpers { map_from }
 
 const unused = Reading { seconds: 0, meter_ml: 0, map_ml: 0, wind_ml: 0 }
 
 fn plan_for(blocks: Str, arc: Arc, pass_mm: PassMm, first_pass: Direction = :forward) -> Job? {
-  map = map_text.parse(blocks.words().list()) else panic("the map is malformed")
-  plan(Order { arc, pass_mm }, map, first_pass, unused)
+  plan(Order { arc, pass_mm }, map_from(blocks), first_pass, unused)
 }
 
 // The job as it is at the start of each sector of each pass.

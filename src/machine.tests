@@ -1,36 +1,14 @@
 import math
-import random
-import ./arc { Arc }
-import ./field { Patch, sector_count }
-import ./job { PassMm }
-import ./map_text
-
-fn machine_with(blocks: Str) -> Machine {
-  var machine = Machine()
-  machine.load_map(map_text.parse(blocks.words().list()) else panic("the map is malformed"))
-  machine
+import ./field { sector_count }
+import ./helpers {
+  Brief, Moves, Shallow, dry_machine_after, machine_with, machine_with_a_trailing_span, map_from,
+  order_for, patchwork,
 }
 
-fn order_for(first: Sector, last: Sector, pass_mm: PassMm, max_wind_kmh: WindKmh? = none) -> Order {
-  Order { arc: Arc { first, last }, pass_mm, max_wind_kmh }
-}
-
+// The tests of jobs and flushes use this too. Only this file can give them a method.
 fn Machine.run_until_parked(edit self, direction: Direction, degrees: Degrees) {
   @start(direction, degrees)
   while @mode == :running { @tick() }
-}
-
-// Gives each patch its own depth, and excludes about one in ten.
-fn patchwork(seed: u64, deepest: DepthMm) -> Prescription {
-  var map = Prescription(), rng = random.new(seed)
-  for sector in 0..sector_count {
-    for ring in 0..ring_count {
-      depth = rng.below(deepest + 1)
-      map.set(Patch { sector, ring }, if rng.below(10) == 0 { :excluded } else { :depth(depth) })
-    }
-  }
-
-  map
 }
 
 test "a run parks after exactly its degrees" {
@@ -137,25 +115,10 @@ test "a turn is within 1% wherever an earlier run parked" {
 
 test "a turn is within 1% when it parks just past an edge, with the inner towers short of it" {
   var machine = dry_machine_after([(:forward, 5), (:backward, 1)])
-  machine.load_map(machine_with("0-71/27=10").map)
+  machine.load_map(map_from("0-71/27=10"))
   machine.run_until_parked(:backward, 5)
-  machine.load_map(machine_with("0-71/0-27=10").map)
+  machine.load_map(map_from("0-71/0-27=10"))
   machine.expect_a_turn_within_one_percent(:forward)
-}
-
-// Short moves leave the arm near a sector's edge, bent either way and partway through a stride.
-type Brief = Int where 0 <= it <= 40
-type Moves = List<(Direction, Brief)> where it.size <= 4
-type Shallow = Int where 1 <= it <= 8
-
-fn dry_machine_after(moves: Moves) -> Machine {
-  var machine = Machine()
-  for (way, seconds) in moves {
-    machine.start(way, none)
-    machine.run_for(seconds)
-  }
-
-  machine
 }
 
 test "a turn is within 1% however the arm was moved before" (
@@ -176,7 +139,7 @@ test "a run parks only once every ring of its last sector has had the same depth
   direction = each(Direction.all)
   first = machine.arm.tower_sector(tower_count)
   last = (first + direction.sign).floor_mod(sector_count)
-  machine.load_map(machine_with("0-71/0-27={each(3, 7)} {first}/0-27={each("x", "7")}").map)
+  machine.load_map(map_from("0-71/0-27={each(3, 7)} {first}/0-27={each("x", "7")}"))
   machine.run_until_parked(direction, 5)
   expect machine.mode == :stopped and machine.arm.tower_sector(tower_count) == last
 
@@ -191,7 +154,7 @@ test "a run waits for a slow tower to reach its last sector, but not for a bogge
   // The run ends 100 mm into sector 1, and that stride calls for 7 s of each sprinkler.
   (grip, seconds) = each((0, 0), (1, 7))
   var machine = dry_machine_after([(:forward, 2)])
-  machine.load_map(machine_with("1/0=7").map)
+  machine.load_map(map_from("1/0=7"))
   machine.start(:forward, 5)
   machine.run_for(690)
   machine.set_mud_hole(1, 0, grip)
@@ -239,16 +202,6 @@ test "a pass gives the deepest patch all of its water, though it turns the track
   expect machine.mode == :stopped and machine.ledger.meter_ml == 100 * ml_per_mm(ring)
 }
 
-// Tower 1 bogs down just short of sector 1, and the end tower goes on into it.
-fn machine_with_a_trailing_span() -> Machine {
-  var machine = machine_with("0/0=5 1/0=10")
-  machine.start(:forward, none)
-  machine.run_for(680)
-  machine.set_mud_hole(1, 0, 0)
-  machine.run_for(60)
-  machine
-}
-
 test "a sprinkler that trails waits for its next patch, and then makes up what it missed" {
   var machine = machine_with_a_trailing_span()
   expect machine.mode == :running and machine.arm.patch_under(0).sector == 0
@@ -264,7 +217,7 @@ test "a new map cancels what a patch has missed only if it changes that patch" {
   // Four of the sector's 140 strides went by.
   (block, seconds) = each(("1/0=10", 140 * 10), ("1/0=2", 136 * 2), ("1/0=0", 0), ("1/0=x", 0))
   var machine = machine_with_a_trailing_span()
-  machine.load_map(machine_with("0/0=7 {block}").map)
+  machine.load_map(map_from("0/0=7 {block}"))
   machine.set_mud_hole(1, 0, 100)
   machine.run_for(2000)
   expect machine.ledger.applied_ml(Patch { sector: 1, ring: 0 }) == seconds * 64
@@ -325,7 +278,7 @@ test "a pulse that a new exclusion cuts short is made up on the way back" {
   var machine = machine_with("0/27=10")
   machine.start(:forward, 5)
   machine.run_for(1395)
-  machine.load_map(machine_with("0/27=10 1/27=x").map)
+  machine.load_map(map_from("0/27=10 1/27=x"))
   while machine.mode == :running { machine.tick() }
   expect machine.ledger.applied_ml(patch) == (1400 - 5) * 3520
   expect not machine.is_open[27] and machine.seconds == 1400
@@ -378,7 +331,7 @@ test "a new map takes effect at once, and shuts a sprinkler whose patch it exclu
   var machine = machine_with("0/0-1=20")
   machine.start(:forward, none)
   machine.run_for(3)
-  machine.load_map(machine_with("0/0-1=x,8").map)
+  machine.load_map(map_from("0/0-1=x,8"))
   expect machine.mode == :running and not machine.is_open[0]
 
   machine.run_for(5)

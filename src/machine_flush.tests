@@ -1,4 +1,8 @@
 import ./field { sector_count }
+import ./helpers {
+  Brief, Moves, Shallow, dry_machine_after, machine_with, machine_with_a_trailing_span, map_from,
+  order_for, patchwork,
+}
 
 // What all 28 sprinklers give in a second.
 const full_flow_ml = 50_176
@@ -62,7 +66,7 @@ test "a new map shuts just the sprinklers that it excludes, and the flush goes o
   var machine = machine_with("0/0=x")
   machine.begin_flush(10)
   machine.run_for(3)
-  machine.load_map(machine_with("0/1=x").map)
+  machine.load_map(map_from("0/1=x"))
   expect machine.is_open[..3] == [false, false, true]
 
   machine.run_for(100)

@@ -1,5 +1,9 @@
 import random
 import ./field { sector_count }
+import ./helpers {
+  Brief, Moves, Shallow, dry_machine_after, machine_with, machine_with_a_trailing_span, map_from,
+  order_for, patchwork,
+}
 
 fn Machine.run_job(edit self, order: Order) {
   @begin_job(order)
@@ -137,7 +141,7 @@ test "ground that a plain run has soaked holds up a job only if it has a share t
   var machine = machine_with("0/0=100")
   machine.run_until_parked(:forward, 5)
   (blocks, wait) = each<(Str, Wait?)>(("0/0=1", :ground), ("0/1=30", none), ("0/0-1=x,30", none))
-  machine.load_map(machine_with(blocks).map)
+  machine.load_map(map_from(blocks))
   machine.begin_job(order_for(0, 0, 30))
   expect machine.wait() == wait
 }

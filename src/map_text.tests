@@ -1,8 +1,8 @@
 import ./field { Ring, Sector }
+import ./helpers { map_from }
 
 fn wanted_at(text: Str, sector: Sector, ring: Ring) -> Wanted {
-  map = parse(text.words().list()) else panic("the map is malformed")
-  map.wanted(Patch { sector, ring })
+  map_from(text).wanted(Patch { sector, ring })
 }
 
 test "later blocks are painted over earlier ones, and the rest gets no water" {
@@ -71,7 +71,7 @@ fn Block.covers(self, sector: Int, ring: Int) -> Bool {
 
 test "every patch gets what the last block that covers it says" (blocks: List<Block>) {
   text = blocks.map(block => block.written()).join(" ")
-  map = parse(text.words().list()) else panic("the map is malformed")
+  map = map_from(text)
   for sector in 0..72 {
     for ring in 0..28 {
       last = blocks.last_where(block => block.covers(sector, ring))

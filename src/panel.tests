@@ -1,12 +1,12 @@
 import ./field { Direction }
 import ./ground { Grip }
+import ./helpers { request_from }
 import ./machine { Degrees, FlushSeconds }
 import ./prescription { Prescription, Wanted }
-import ./request
 import ./wind { WindKmh }
 
 fn change_from(text: Str) -> Change {
-  received = request.read("1 {text}") else panic("that's a request")
+  received = request_from("1 {text}")
   :change(change) = (received.command() catch _ { panic("{text} is malformed") })
     else panic("{text} isn't a change")
   change

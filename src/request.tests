@@ -1,6 +1,6 @@
-fn parse(text: Str) -> Command fails Malformed {
-  (read("1 {text}") else panic("that's a request")).command()
-}
+import ./helpers { request_from }
+
+fn parse(text: Str) -> Command fails Malformed { request_from("1 {text}").command() }
 
 test "each command is read with its arguments, up to their limits" {
   expect parse("sector 0") == :poll(:sector(0)) and parse("sector 71") == :poll(:sector(71))

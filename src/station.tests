@@ -1,7 +1,9 @@
+import ./helpers { request_from }
+
 const remote = Endpoint { address: :v4(0x0a00_0002), port: 4000 }
 
 fn Station.hear(edit self, text: Str, now: MonotonicTime) -> Text {
-  @answer(remote, request.read(text) else panic("that's a request"), now)
+  @answer(remote, request_from(text), now)
 }
 
 test "a caller on another machine has to pad its polls, and 400 bytes is enough" {
@@ -123,7 +125,7 @@ test "repeated and late changes from several callers agree with a plain list" (
           accepted.push(Accepted { port, number, order, second })
         }
 
-        received = request.read("{number} {order.text}") else panic("that's a request")
+        received = request_from("{number} {order.text}")
         reply = station.answer(Endpoint { ..remote, port }, received, started + 1s * second)
         expect reply == expected.replace("N", "{number}")
         expect station.machine.seconds == skipped
