@@ -2,8 +2,9 @@
 
 import random
 import ./arc { Arc }
-import ./field { Direction, Patch, Sector, ring_count, sector_count }
+import ./field { Direction, Patch, Ring, Sector, patch_count, ring_count, sector_count }
 import ./job { Order, PassMm }
+import ./ledger { Ledger }
 import ./machine { Machine }
 import ./map_text
 import ./prescription { DepthMm, Prescription }
@@ -74,3 +75,59 @@ pub fn dry_machine_after(moves: Moves) -> Machine {
 
 // A depth in millimeters that doesn't take long to give.
 pub type Shallow = Int where 1 <= it <= 8
+
+// The arm stays close to north in generated runs, so their jobs, maps and mud are put there.
+pub table NearNorth | sector: Sector {
+  well_before       | 70
+  just_before       | 71
+  just_after        | 0
+  well_after        | 1
+}
+
+// The sectors from one place to the other, in clockwise order.
+pub fn sectors_between(ends: (NearNorth, NearNorth)) -> List<Sector> {
+  (one, other) = (Int(ends.0), Int(ends.1))
+  NearNorth.all[min(one, other)..max(one, other) + 1].map(near => near.sector)
+}
+
+// What a ring's sprinkler gives in a second. It's spelled out so that a slip in the code is caught.
+pub fn one_second_ml(ring: Ring) -> Int { 64 * (2 * ring + 1) }
+
+// Follows a machine from outside, and works out what each patch has had from the pipe.
+pub data Witness { machine: Machine, piped_ml: List<Int> = List.filled(patch_count, 0) }
+
+// This doesn't follow a flush.
+pub fn Witness.run_for(edit self, seconds: Int) {
+  for _ in 0..seconds {
+    if not @machine.is_working() {
+      (arm_then, meter_then) = (@machine.arm, @machine.ledger.meter_ml)
+      @machine.run_for(1)
+      expect @machine.arm == arm_then and @machine.ledger.meter_ml == meter_then
+      continue
+    }
+
+    ledger_then = @machine.ledger
+    @machine.run_for(1)
+    for ring in 0..ring_count {
+      patch = @sprinkled_patch(ring, ledger_then) else continue
+      @piped_ml[patch.index()] += one_second_ml(ring)
+    }
+  }
+}
+
+// Where a sprinkler's water went in the last second, which on a sector's edge may be either side.
+// The wind never takes all of it, so it shows as a credit, unless it ran off a soaked patch.
+fn Witness.sprinkled_patch(self, ring: Ring, ledger_then: Ledger) -> Patch? {
+  bearing = @machine.arm.sprinkler_bearing(ring)
+  in_reach = [
+    Patch { sector: field.sector_at(bearing), ring },
+    Patch { sector: field.sector_at(bearing - 1), ring },
+  ]
+
+  for patch in in_reach {
+    if @machine.ledger.applied_ml(patch) > ledger_then.applied_ml(patch) { return patch }
+  }
+
+  if not @machine.is_open[ring] { return none }
+  in_reach.first_where(patch => @machine.ground.room_ml(patch) == 0)
+}

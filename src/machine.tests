@@ -2,7 +2,7 @@ import math
 import ./field { sector_count }
 import ./helpers {
   Brief, Moves, Shallow, dry_machine_after, machine_with, machine_with_a_trailing_span, map_from,
-  order_for, patchwork,
+  one_second_ml, patchwork,
 }
 
 // The tests of jobs and flushes use this too. Only this file can give them a method.
@@ -369,7 +369,7 @@ test "every patch is short by half a percent for each km/h, to the milliliter" (
 
   for ring in 0..ring_count {
     applied_ml = machine.ledger.applied_ml(Patch { sector: 0, ring })
-    expect (applied_ml * 200 - kept_half_percents * 64 * (2 * ring + 1)).abs() < 200
+    expect (applied_ml * 200 - kept_half_percents * one_second_ml(ring)).abs() < 200
   }
 }
 

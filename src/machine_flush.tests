@@ -1,7 +1,7 @@
 import ./field { sector_count }
 import ./helpers {
-  Brief, Moves, Shallow, dry_machine_after, machine_with, machine_with_a_trailing_span, map_from,
-  order_for, patchwork,
+  Brief, Moves, Shallow, Witness, dry_machine_after, machine_with, machine_with_a_trailing_span,
+  map_from, one_second_ml, order_for, patchwork,
 }
 
 // What all 28 sprinklers give in a second.
@@ -142,30 +142,21 @@ test "a job after a flush waits for room in the ground, so none of its water run
   expect machine.ledger.meter_ml == (3599 + 1400) * full_flow_ml
 }
 
-// Runs for seven degrees, through any faults, and returns what each patch had from the pipe. Soaked
-// ground isn't credited and parking shuts the valves, so it looks at both.
-fn Machine.piped_by_run(edit self, direction: Direction) -> List<Int> {
-  var piped_ml = List.filled(field.patch_count, 0)
-  meter_then = @ledger.meter_ml
-  @start(direction, 7)
-  while @mode == :running {
-    (sector, ledger_then) = (@stride_sector(), @ledger)
-    @tick()
-    for ring in 0..ring_count {
-      patch = landing_patch(ring, @arm.sprinkler_bearing(ring), sector)
-      if @is_open[ring] or @ledger.applied_ml(patch) > ledger_then.applied_ml(patch) {
-        piped_ml[patch.index()] += 64 * (2 * ring + 1)
-      }
-    }
-
-    if @mode is :faulted(_) {
-      @repair()
-      @mode = :running
+// Runs for seven degrees, through any faults.
+fn witness_a_run(take machine: Machine, direction: Direction) -> Witness {
+  meter_then = machine.ledger.meter_ml
+  var witness = Witness { machine }
+  witness.machine.start(direction, 7)
+  while witness.machine.mode == :running {
+    witness.run_for(1)
+    if witness.machine.mode is :faulted(_) {
+      witness.machine.repair()
+      witness.machine.mode = :running
     }
   }
 
-  expect piped_ml.sum() == @ledger.meter_ml - meter_then
-  piped_ml
+  expect witness.piped_ml.sum() == witness.machine.ledger.meter_ml - meter_then
+  witness
 }
 
 // Runs one machine after a flush and the other after a stop, and compares each patch's water.
@@ -175,17 +166,18 @@ fn expect_same_water(take flushed: Machine, seconds: FlushSeconds, direction: Di
   stopped.stop()
   flushed.begin_flush(seconds)
   flushed.run_for(seconds)
-  (after_flush, after_stop) = (flushed.piped_by_run(direction), stopped.piped_by_run(direction))
-  if is_same_run { expect after_flush == after_stop }
+  (after_flush, after_stop) = (witness_a_run(flushed, direction), witness_a_run(stopped, direction))
+  if is_same_run { expect after_flush.piped_ml == after_stop.piped_ml }
 
   // An arm that turns back leaves owed water behind, and on wet ground has longer to pay some
   // first.
   for sector in 0..sector_count {
     for ring in 0..ring_count {
       patch = Patch { sector, ring }
-      more_owed = stopped.backlog.owed_seconds(patch) - flushed.backlog.owed_seconds(patch)
-      expect after_flush[patch.index()] - after_stop[patch.index()]
-        == more_owed * 64 * (2 * ring + 1)
+      more_owed = after_stop.machine.backlog.owed_seconds(patch)
+        - after_flush.machine.backlog.owed_seconds(patch)
+      expect after_flush.piped_ml[patch.index()] - after_stop.piped_ml[patch.index()]
+        == more_owed * one_second_ml(ring)
     }
   }
 }

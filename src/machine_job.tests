@@ -1,8 +1,8 @@
 import random
 import ./field { sector_count }
 import ./helpers {
-  Brief, Moves, Shallow, dry_machine_after, machine_with, machine_with_a_trailing_span, map_from,
-  order_for, patchwork,
+  Brief, Moves, NearNorth, Shallow, Witness, dry_machine_after, machine_with,
+  machine_with_a_trailing_span, map_from, order_for, patchwork, sectors_between,
 }
 
 fn Machine.run_job(edit self, order: Order) {
@@ -201,42 +201,12 @@ test "a cancel drops what's owed and the rest of the stride, so the next run giv
   expect machine.ledger.applied_ml(Patch { sector: 1, ring: 0 }) == 2 * 8960
 }
 
-// Follows a job from outside. The wind never takes all of a second's water, so a patch whose credit
-// has risen has had a second of its sprinkler.
-type Witness { machine: Machine, piped_ml: List<Int> = List.filled(field.patch_count, 0) }
-
-// The jobs here keep to the two sectors on each side of north.
-const near_north: [Sector; 4] = [70, 71, 0, 1]
-
-fn Witness.run_for(edit self, seconds: Int) {
-  for _ in 0..seconds {
-    if not @machine.is_working() {
-      (arm_then, meter_then) = (@machine.arm, @machine.ledger.meter_ml)
-      @machine.tick()
-      expect @machine.arm == arm_then and @machine.ledger.meter_ml == meter_then
-      continue
-    }
-
-    ledger_then = @machine.ledger
-    @machine.tick()
-    for sector in near_north {
-      for ring in 0..ring_count {
-        patch = Patch { sector, ring }
-        if @machine.ledger.applied_ml(patch) > ledger_then.applied_ml(patch) {
-          @piped_ml[patch.index()] += 64 * (2 * ring + 1)
-        }
-      }
-    }
-  }
-}
-
 fn Machine.get_going(edit self) {
   if @mode is :faulted(_) { @repair() }
   if @has_open_job() { @resume_job() }
 }
 
-type Near = Int where 0 <= it < 4
-type Trouble = pause | gust(WindKmh) | hole(TowerNumber, Near, Grip) | bog(TowerNumber)
+type Trouble = pause | gust(WindKmh) | hole(TowerNumber, NearNorth, Grip) | bog(TowerNumber)
 type Spell = Int where 0 <= it <= 1500
 type Troubles = List<(Spell, Trouble, Brief)> where it.size <= 12
 type Deep = Int where 1 <= it <= 45
@@ -247,11 +217,11 @@ test "whatever befalls a job, it gives its arc just its depths from the pipe, an
   seed: u64,
   deepest: Deep,
   pass_mm: Coarse,
-  ends: (Near, Near),
+  ends: (NearNorth, NearNorth),
   troubles: Troubles,
 ) {
   set_time_limit(120s)
-  sectors = near_north[min(ends.0, ends.1)..max(ends.0, ends.1) + 1]
+  sectors = sectors_between(ends)
   var witness = Witness { machine: dry_machine_after(moves) }
   witness.machine.load_map(patchwork(seed, deepest))
   witness.machine.begin_job(order_for(sectors[0], sectors[sectors.size - 1], pass_mm, 50))
@@ -261,7 +231,7 @@ test "whatever befalls a job, it gives its arc just its depths from the pipe, an
     match trouble {
       :pause => machine.stop()
       :gust(kmh) => machine.set_wind(kmh)
-      :hole(tower, near, grip) => machine.set_mud_hole(tower, near_north[near], grip)
+      :hole(tower, near, grip) => machine.set_mud_hole(tower, near.sector, grip)
       :bog(tower) => machine.set_mud_hole(tower, machine.arm.tower_sector(tower), 0)
     }
 
@@ -276,7 +246,7 @@ test "whatever befalls a job, it gives its arc just its depths from the pipe, an
     witness.run_for(10)
   }
 
-  for sector in near_north {
+  for sector in 0..sector_count {
     for ring in 0..ring_count {
       patch = Patch { sector, ring }
       depth = if sectors.has(sector) { witness.machine.map.wanted(patch).mm() } else { 0 }
@@ -314,16 +284,16 @@ test "a fault or a stop in any of a sector's last seconds loses no water beside 
 // Leaves each tower's track dry or soaked, sector by sector.
 fn Machine.soak_some_tracks(edit self, seed: u64) {
   var rng = random.new(seed)
-  for sector in near_north {
+  for near in NearNorth.all {
     for tower in 1..=tower_count {
       ring = tower * field.rings_per_span - 1
-      _ = @ground.soak(Patch { sector, ring }, rng.below(2) * 30 * ml_per_mm(ring))
+      _ = @ground.soak(Patch { sector: near.sector, ring }, rng.below(2) * 30 * ml_per_mm(ring))
     }
   }
 }
 
 // A job, which is cancelled after some seconds or else left to finish.
-data Errand { ends: (Near, Near), seed: u64, cancel_after: Spell? }
+data Errand { ends: (NearNorth, NearNorth), seed: u64, cancel_after: Spell? }
 type Errands = List<Errand> where 1 <= it.size <= 4
 
 test "with no mud holes a job never faults, and gets done, whichever tracks are soaked" (
@@ -333,11 +303,10 @@ test "with no mud holes a job never faults, and gets done, whichever tracks are 
   set_time_limit(120s)
   var machine = dry_machine_after(moves)
   for errand in errands {
-    (one, other) = (near_north[errand.ends.0], near_north[errand.ends.1])
-    (first, last) = if errand.ends.0 <= errand.ends.1 { (one, other) } else { (other, one) }
+    sectors = sectors_between(errand.ends)
     machine.soak_some_tracks(errand.seed)
     machine.load_map(patchwork(errand.seed, 4))
-    machine.begin_job(order_for(first, last, 2))
+    machine.begin_job(order_for(sectors[0], sectors[sectors.size - 1], 2))
     machine.run_for(errand.cancel_after else 86_400)
     expect machine.mode is not :faulted(_)
     expect errand.cancel_after is not none or machine.job?.stage is some(:done(_))
@@ -359,7 +328,7 @@ test "a job's walk stands still just while a tower is over 200 mm behind, and no
 ) {
   var machine = machine_with("0-71/0=5")
   machine.soak_some_tracks(seed)
-  for sector in near_north { machine.set_mud_hole(hole.0, sector, hole.1) }
+  for near in NearNorth.all { machine.set_mud_hole(hole.0, near.sector, hole.1) }
   goal = each(2, 69)
   machine.begin_job(order_for(goal, goal, 5))
   while machine.job?.stage is some(:positioning) {

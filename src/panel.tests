@@ -1,6 +1,6 @@
 import ./field { Direction }
 import ./ground { Grip }
-import ./helpers { request_from }
+import ./helpers { NearNorth, request_from }
 import ./machine { Degrees, FlushSeconds }
 import ./prescription { Prescription, Wanted }
 import ./wind { WindKmh }
@@ -164,13 +164,6 @@ test "a change gets the first refusal that applies, which changes nothing" {
     expect answers_after(commands)
       == "needs_repair needs_repair needs_repair ok needs_repair no_job needs_repair"
   }
-}
-
-// The arm stays close to north in these runs, so the maps and the mud are put there.
-table NearNorth | sector: Sector {
-  just_before   | 71
-  just_after    | 0
-  further_on    | 1
 }
 
 type Step =
