@@ -29,6 +29,7 @@ pub spec fn entry_mm(sector: Sector, direction: Direction) -> Int {
   35_000 * if direction == :forward { sector } else { sector + 1 }
 }
 
+// Two positions on the end tower's track that are a whole number of turns apart.
 pub spec fn is_same_place(one_mm: Int, other_mm: Int) -> Bool {
   (one_mm - other_mm).floor_mod(2_520_000) == 0
 }

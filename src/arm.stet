@@ -13,7 +13,7 @@ pub const motor_mm_per_second = 50
 // An inner tower's motor starts when it's this far behind, and runs until it has caught up.
 const start_lag_mm = 50
 
-// In a job, the end tower waits for a tower that's any further behind than this.
+// A job holds its end tower still while another tower is any further behind than this.
 const hold_lag_mm = 200
 
 // A tower any further than this from its line trips the safety circuit.

@@ -1,4 +1,4 @@
-test "an inner tower waits until it has fallen behind, and then catches up" {
+test "an inner tower stands until it has fallen behind, and then catches up" {
   var arm = Arm()
   _ = arm.drive(:forward, 50, Ground())
   expect arm.tower(6) == Tower { position_mm: 0, is_driving: false }

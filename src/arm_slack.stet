@@ -1,5 +1,5 @@
-// How bent the arm can be, and still straighten on any wet ground while the end tower waits. Only
-// claims use this.
+// How bent the arm can be, and still straighten on any wet ground while the end tower is held.
+// Only claims use this.
 
 part of arm
 

@@ -128,6 +128,6 @@ fn Witness.sprinkled_patch(self, ring: Ring, ledger_then: Ledger) -> Patch? {
     if @machine.ledger.applied_ml(patch) > ledger_then.applied_ml(patch) { return patch }
   }
 
-  if not @machine.is_open[ring] { return none }
+  if not @machine.is_valve_on[ring] { return none }
   in_reach.first_where(patch => @machine.ground.room_ml(patch) == 0)
 }

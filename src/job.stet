@@ -94,10 +94,10 @@ pub spec fn Job.passes_over(self, sector: Sector) -> Int {
   claim 0 <= result <= @passes
 
   Arc { first, last } = @order.arc
-  place = (if @direction == :forward { sector - first } else { last - sector }).floor_mod(72)
+  earlier = (if @direction == :forward { sector - first } else { last - sector }).floor_mod(72)
   if @stage is :positioning or not @order.arc.has(sector) {
     0
-  } else if place <= @crossed {
+  } else if earlier <= @crossed {
     @pass
   } else {
     @pass - 1

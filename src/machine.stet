@@ -1,9 +1,9 @@
 // The whole irrigator, which advances one simulated second at a time.
 //
 // It works in cycles. In each, the end tower takes one stride, and each patch of that stride's
-// sector is owed as many seconds of its sprinkler as it wants millimeters. The next cycle waits for
-// both. So the deepest patch sets the speed, and a patch's depth doesn't depend on how long the
-// cycles take.
+// sector is owed as many seconds of its sprinkler as it wants millimeters. The cycle lasts until
+// both are done. So the deepest patch sets the speed, and a patch's depth doesn't depend on how
+// long the cycles take.
 //
 // The inner towers trail by a few strides, and by more at some times than at others. So a sprinkler
 // may reach a sector late, and then makes up what its patch is owed.
@@ -47,7 +47,7 @@ pub type Machine {
   pub readonly ledger: Ledger = Ledger(),
   pub readonly ground: Ground = Ground(),
   pub readonly wind: Wind = Wind(),
-  pub readonly is_open: [Bool; ring_count] = [false; ring_count],  // each ring's sprinkler
+  pub readonly is_valve_on: [Bool; ring_count] = [false; ring_count],  // each ring's sprinkler
   pub readonly job: Job? = none,  // the latest
   travel_left_mm: Int? = none,  // along the end tower's track, if the run has an end
   cycle: Cycle = Cycle {},
@@ -56,10 +56,10 @@ pub type Machine {
 }
   claim @arm.is_in_line() or @mode is :faulted(_)
   claim @mode is :running or @arm.is_still()
-  claim @mode is :running | :flushing(_) or every is_open in @is_open { not is_open }
+  claim @mode is :running | :flushing(_) or every is_on in @is_valve_on { not is_on }
   claim @mode is not :flushing(_) or not @has_open_job()
   claim every ring in 0..ring_count {
-    if @is_open[ring] { not @map.excludes(ring, @arm.sprinkler_bearing(ring)) }
+    if @is_valve_on[ring] { not @map.excludes(ring, @arm.sprinkler_bearing(ring)) }
   }
 
   // The end tower never overshoots a stride or a run.
@@ -87,7 +87,7 @@ pub type Machine {
     run_for,
     tick,
     work,
-    order_water,
+    call_for_water,
     water,
     sprinkle,
     load_map,
@@ -115,8 +115,8 @@ pub type Machine {
     if ((old self).is_working() and @is_working())
         or (old @mode is :flushing(_) and @mode is :flushing(_)) {
       every ring in 0..ring_count {
-        @is_open[ring]
-          == ((old @is_open)[ring] and not @map.excludes(ring, @arm.sprinkler_bearing(ring)))
+        @is_valve_on[ring]
+          == ((old @is_valve_on)[ring] and not @map.excludes(ring, @arm.sprinkler_bearing(ring)))
       }
     }
   }
@@ -192,8 +192,8 @@ pub fn Machine.new() -> Machine {
 // Each nozzle is sized for its ring, so that a second in every cycle comes to a millimeter.
 fn nozzle_ml_per_second(ring: Ring) -> Int { ml_per_mm(ring) / strides_per_sector }
 
-spec fn flow_ml(is_open: [Bool]) -> Int {
-  range_list(0, is_open.size).sum(ring => if is_open[ring] { 64 * (2 * ring + 1) } else { 0 })
+spec fn flow_ml(is_on: [Bool]) -> Int {
+  range_list(0, is_on.size).sum(ring => if is_on[ring] { 64 * (2 * ring + 1) } else { 0 })
 }
 
 // The sector that this cycle waters. Each gets the same number of strides, since one that crosses
@@ -227,8 +227,9 @@ fn Machine.watered_patch(self, ring: Ring) -> Patch {
 // For how much of each cycle a sprinkler runs, where it is now.
 pub fn Machine.pulse_seconds(self, ring: Ring) -> DepthMm {
   patch = @watered_patch(ring)
-  is_waiting = patch.sector != @stride_sector() or @map.wanted(@arm.patch_under(ring)) is :excluded
-  if is_waiting { 0 } else { @dose_mm(patch) }
+  is_over_stride = patch.sector == @stride_sector()
+  is_excluded = @map.wanted(@arm.patch_under(ring)) is :excluded
+  if is_over_stride and not is_excluded { @dose_mm(patch) } else { 0 }
 }
 
 // How long a cycle takes where the arm is now, on firm ground and with nothing to make up.
@@ -255,7 +256,7 @@ pub fn Machine.load_map(edit self, take map: Prescription) fails Refusal {
   proof none_gets_too_much(self)
   if @has_open_job() { fail :job_open }
   for ring in 0..ring_count {
-    if map.wanted(@arm.patch_under(ring)) is :excluded { @is_open[ring] = false }
+    if map.wanted(@arm.patch_under(ring)) is :excluded { @is_valve_on[ring] = false }
   }
 
   @backlog.cancel_changed(@map, map)
@@ -265,7 +266,7 @@ pub fn Machine.load_map(edit self, take map: Prescription) fails Refusal {
 fn Machine.rest_unless_working(edit self) {
   if @is_working() or @mode is :flushing(_) { return }
   @arm.stop_motors()
-  @is_open = [false; ring_count]
+  @is_valve_on = [false; ring_count]
 }
 
 pub fn Machine.set_wind(edit self, kmh: WindKmh) {
@@ -308,7 +309,7 @@ pub fn Machine.stop(edit self) {
   if @mode is :stopped | :faulted(_) { return }
   @mode = :stopped
   @arm.stop_motors()
-  @is_open = [false; ring_count]
+  @is_valve_on = [false; ring_count]
 }
 
 // A crew fills the mud holes that the towers stand in, and straightens the arm.
@@ -338,7 +339,7 @@ fn Machine.allowed_mm(self) -> Int {
 }
 
 // An edge is part of the sector that's clockwise of it, so a sprinkler that gets there is shut if
-// its next patch is excluded. The stride's last millimeter waits until such a pulse has ended.
+// its next patch is excluded. The stride's last millimeter comes after such a pulse has ended.
 fn Machine.must_stop_short(self) -> Bool {
   left_mm = stride_mm - @cycle.moved_mm
   ends_on_edge = (@arm.tower(tower_count).position_mm + left_mm) % sector_mm == 0
@@ -390,7 +391,7 @@ fn Machine.travel(edit self) {
   // There are no false alarms.
   claim (@mode is :running) == (@arm.is_in_line() and @arm.grip(7, @ground) > 0)
 
-  @is_open = [false; ring_count]
+  @is_valve_on = [false; ring_count]
   moved_mm = @arm.drive(@direction, @step_limit_mm(), @ground)
   proof arm.keeping_together_keeps_slack(old @arm, @arm, @direction)
   @cycle.moved_mm += moved_mm
@@ -404,19 +405,19 @@ fn Machine.travel(edit self) {
 
 // Each patch of the stride's sector is owed a second for each of the cycle's first seconds, up to
 // its own depth.
-spec fn Machine.ordered_seconds(self, patch: Patch) -> Int {
+spec fn Machine.called_seconds(self, patch: Patch) -> Int {
   if patch.sector == @stride_sector() and @cycle.seconds < @dose_mm(patch) { 1 } else { 0 }
 }
 
-fn Machine.order_water(edit self) {
+fn Machine.call_for_water(edit self) {
   claim every patch: Patch {
-    @backlog.owed_seconds(patch) == (old @backlog).owed_seconds(patch) + @ordered_seconds(patch)
+    @backlog.owed_seconds(patch) == (old @backlog).owed_seconds(patch) + @called_seconds(patch)
   }
 
   sector = @stride_sector()
   for ring in 0..ring_count {
     invariant every patch: Patch {
-      spec added = if patch.ring < ring { (old self).ordered_seconds(patch) } else { 0 }
+      spec added = if patch.ring < ring { (old self).called_seconds(patch) } else { 0 }
       @backlog.owed_seconds(patch) == (old @backlog).owed_seconds(patch) + added
     }
 
@@ -464,17 +465,17 @@ fn Machine.sprinkle(edit self, patch: Patch) {
 // A sprinkler is shut, or else no part of its path since `before` was excluded.
 spec fn Machine.ran_clear(self, ring: Ring, before: Arm) -> Bool {
   (from, to) = (before.sprinkler_bearing(ring), @arm.sprinkler_bearing(ring))
-  not @is_open[ring] or @map.excludes_nothing_between(ring, from, to)
+  not @is_valve_on[ring] or @map.excludes_nothing_between(ring, from, to)
 }
 
 spec fn Machine.given_seconds(self, patch: Patch) -> Int {
-  if @is_open[patch.ring] and @watered_patch(patch.ring) == patch { 1 } else { 0 }
+  if @is_valve_on[patch.ring] and @watered_patch(patch.ring) == patch { 1 } else { 0 }
 }
 
 // A sprinkler has run, unless its patch is owed nothing or its path since `before` wasn't clear.
 spec fn Machine.ran_if_it_could(self, ring: Ring, before: Arm) -> Bool {
   (from, to) = (before.sprinkler_bearing(ring), @arm.sprinkler_bearing(ring))
-  @is_open[ring]
+  @is_valve_on[ring]
     or @backlog.owed_seconds(@watered_patch(ring)) == 0
     or not @map.excludes_nothing_between(ring, from, to)
 }
@@ -482,7 +483,7 @@ spec fn Machine.ran_if_it_could(self, ring: Ring, before: Arm) -> Bool {
 // Waters for the second in which the arm came from `before` to where it is.
 fn Machine.water(edit self, before: Arm) {
   proved require @mode is :running
-  claim @ledger.meter_ml == old @ledger.meter_ml + flow_ml(@is_open)
+  claim @ledger.meter_ml == old @ledger.meter_ml + flow_ml(@is_valve_on)
   claim every ring in 0..ring_count { @ran_clear(ring, before) }
   claim every ring in 0..ring_count { @ran_if_it_could(ring, before) }
   claim every patch: Patch {
@@ -498,7 +499,7 @@ fn Machine.water(edit self, before: Arm) {
   sector = @stride_sector()
   for ring in 0..ring_count {
     invariant every done in 0..ring { @ran_clear(done, before) }
-    invariant @ledger.meter_ml == old @ledger.meter_ml + flow_ml(@is_open[..ring])
+    invariant @ledger.meter_ml == old @ledger.meter_ml + flow_ml(@is_valve_on[..ring])
     invariant every done in 0..ring { @ran_if_it_could(done, before) }
     invariant every patch: Patch {
       spec given = if patch.ring < ring { @given_seconds(patch) } else { 0 }
@@ -510,10 +511,10 @@ fn Machine.water(edit self, before: Arm) {
 
     (from, to) = (before.sprinkler_bearing(ring), @arm.sprinkler_bearing(ring))
     patch = landing_patch(ring, to, sector)
-    is_due = @backlog.owed_seconds(patch) > 0
-    @is_open[ring] = is_due and @map.is_clear_between(ring, from, to)
+    is_owed = @backlog.owed_seconds(patch) > 0
+    @is_valve_on[ring] = is_owed and @map.is_clear_between(ring, from, to)
     spec earlier = @books()
-    if @is_open[ring] { @sprinkle(patch) }
+    if @is_valve_on[ring] { @sprinkle(patch) }
     proof payments_chain((old self).books(), earlier, @books())
   }
 }
@@ -522,7 +523,7 @@ fn Machine.water(edit self, before: Arm) {
 fn Machine.is_making_up(self) -> Bool {
   sector = @stride_sector()
   for ring in 0..ring_count {
-    if @is_open[ring] and @backlog.owed_seconds(Patch { sector, ring }) > 0 { return true }
+    if @is_valve_on[ring] and @backlog.owed_seconds(Patch { sector, ring }) > 0 { return true }
   }
 
   false
@@ -563,16 +564,16 @@ fn Machine.work(edit self) {
   // No sprinkler runs if any part of its path, either way, is over an excluded patch.
   claim every ring in 0..ring_count { @ran_clear(ring, old @arm) }
 
-  // Water leaves by the open sprinklers and no others.
-  claim @ledger.meter_ml == old @ledger.meter_ml + flow_ml(@is_open)
+  // Water leaves by the valves that are on, and no others.
+  claim @ledger.meter_ml == old @ledger.meter_ml + flow_ml(@is_valve_on)
 
   // A patch is given just the seconds that its own depth calls for, and what it isn't given stays
   // owed. The sector doesn't change as the stride goes on.
   claim @stride_sector() == (old self).stride_sector()
   claim every patch: Patch {
-    spec ordered = if @mode is :running { (old self).ordered_seconds(patch) } else { 0 }
+    spec called = if @mode is :running { (old self).called_seconds(patch) } else { 0 }
     @given_seconds(patch) + @backlog.owed_seconds(patch)
-      == (old @backlog).owed_seconds(patch) + ordered
+      == (old @backlog).owed_seconds(patch) + called
   }
 
   claim every patch: Patch {
@@ -594,8 +595,8 @@ fn Machine.work(edit self) {
   proof moving_follows_plan(old self, self)
   if @mode is not :running { return }
   spec moved = self
-  @order_water()
-  proof ordering_follows_plan(moved, self, moved.stride_sector())
+  @call_for_water()
+  proof calling_follows_plan(moved, self, moved.stride_sector())
   spec unpaid = self
   @water(before)
   proof paying_follows_plan(unpaid, self, @cycle.seconds + 1)
@@ -610,7 +611,7 @@ fn Machine.tick(edit self) {
   // Unless it's waiting, a running machine does each second's work once. It waters in no other way
   // but a flush, and drops no water.
   claim Machine.work.calls.size == if (old self).is_working() { 1 } else { 0 }
-  claim never uses Machine.order_water except [Machine.work]
+  claim never uses Machine.call_for_water except [Machine.work]
   claim never uses Machine.sprinkle except [Machine.work]
   claim never uses Machine.pour except [Machine.sprinkle, Machine.flush_for_a_second]
   claim never uses Machine.drop_owed_water

@@ -69,15 +69,15 @@ test "a patch's area is that of its part of the circle" {
 test "the deepest patch sets the speed, and the others get a share of the time" {
   var machine = machine_with("0/0=20 0/1=5")
   machine.start(:forward, none)
-  var open_seconds = [0; 3]
+  var on_seconds = [0; 3]
   for _ in 0..200 {
     machine.tick()
     for ring in 0..3 {
-      if machine.is_open[ring] { open_seconds[ring] += 1 }
+      if machine.is_valve_on[ring] { on_seconds[ring] += 1 }
     }
   }
 
-  expect open_seconds == [200, 50, 0]
+  expect on_seconds == [200, 50, 0]
   expect machine.arm.tower(tower_count).position_mm == 200 * motor_mm_per_second / 4
 }
 
@@ -150,7 +150,7 @@ test "a run parks only once every ring of its last sector has had the same depth
   }
 }
 
-test "a run waits for a slow tower to reach its last sector, but not for a bogged one" {
+test "a run goes on until a slow tower reaches its last sector, but not for a bogged one" {
   // The run ends 100 mm into sector 1, and that stride calls for 7 s of each sprinkler.
   (grip, seconds) = each((0, 0), (1, 7))
   var machine = dry_machine_after([(:forward, 2)])
@@ -202,10 +202,10 @@ test "a pass gives the deepest patch all of its water, though it turns the track
   expect machine.mode == :stopped and machine.ledger.meter_ml == 100 * ml_per_mm(ring)
 }
 
-test "a sprinkler that trails waits for its next patch, and then makes up what it missed" {
+test "a sprinkler that trails is shut until its next patch, and then makes up what it missed" {
   var machine = machine_with_a_trailing_span()
   expect machine.mode == :running and machine.arm.patch_under(0).sector == 0
-  expect not machine.is_open[0] and machine.pulse_seconds(0) == 0
+  expect not machine.is_valve_on[0] and machine.pulse_seconds(0) == 0
 
   machine.set_mud_hole(1, 0, 100)
   machine.run_for(2000)
@@ -232,8 +232,8 @@ test "a sprinkler is shut in the seconds when it enters and leaves an excluded p
   while machine.mode == :running {
     before = machine.arm
     machine.tick()
-    for ring, is_open in machine.is_open {
-      if is_open {
+    for ring, is_on in machine.is_valve_on {
+      if is_on {
         expect machine.map.wanted(before.patch_under(ring)) != :excluded
         expect machine.map.wanted(machine.arm.patch_under(ring)) != :excluded
       }
@@ -281,7 +281,7 @@ test "a pulse that a new exclusion cuts short is made up on the way back" {
   machine.load_map(map_from("0/27=10 1/27=x"))
   while machine.mode == :running { machine.tick() }
   expect machine.ledger.applied_ml(patch) == (1400 - 5) * 3520
-  expect not machine.is_open[27] and machine.seconds == 1400
+  expect not machine.is_valve_on[27] and machine.seconds == 1400
 
   machine.run_until_parked(:backward, 5)
   expect machine.ledger.applied_ml(patch) == 2 * 1400 * 3520
@@ -332,7 +332,7 @@ test "a new map takes effect at once, and shuts a sprinkler whose patch it exclu
   machine.start(:forward, none)
   machine.run_for(3)
   machine.load_map(map_from("0/0-1=x,8"))
-  expect machine.mode == :running and not machine.is_open[0]
+  expect machine.mode == :running and not machine.is_valve_on[0]
 
   machine.run_for(5)
   expect machine.ledger.patches_ml[..2] == [3 * 64, 8 * 192]
@@ -452,7 +452,7 @@ test "a bogged tower falls out of line, which stops both the motion and the wate
   machine.run_until_parked(each(Direction.all), 20)
   expect machine.mode == :faulted(:out_of_line(tower))
   expect 500 < machine.arm.offset_mm(tower).abs() <= 550
-  expect not machine.is_open.has(true)
+  expect not machine.is_valve_on.has(true)
 
   (arm_then, meter_then) = (machine.arm, machine.ledger.meter_ml)
   machine.run_for(600)

@@ -24,14 +24,14 @@ pub fn Machine.begin_flush(edit self, seconds: FlushSeconds) fails Refusal {
 }
 
 // Not even a flush runs a sprinkler over an excluded patch.
-pub fn Machine.is_flushing(self, ring: Ring) -> Bool {
+pub fn Machine.flush_runs_sprinkler(self, ring: Ring) -> Bool {
   @mode is :flushing(_) and @map.wanted(@arm.patch_under(ring)) is not :excluded
 }
 
 // All that a later run goes on from is as it was: the towers' places, the map, the stride that's
 // under way and what's owed.
 spec fn Machine.has_same_run(self, before: Machine) -> Bool {
-  @has_same_place(before)
+  @has_same_travel(before)
     and @cycle == before.cycle
     and identical(@backlog, before.backlog)
     and every number: TowerNumber {
@@ -65,18 +65,18 @@ fn Machine.flush_for_a_second(edit self) {
   proved require @mode is :flushing(_)
   claim @has_flushed(old self, 1)
 
-  // Water leaves by the open sprinklers and no others. The last second shuts them again.
-  claim @mode is :stopped or @ledger.meter_ml == old @ledger.meter_ml + flow_ml(@is_open)
+  // Water leaves by the valves that are on, and no others. The last second shuts them again.
+  claim @mode is :stopped or @ledger.meter_ml == old @ledger.meter_ml + flow_ml(@is_valve_on)
 
   for ring in 0..ring_count {
-    invariant @ledger.meter_ml == old @ledger.meter_ml + flow_ml(@is_open[..ring])
+    invariant @ledger.meter_ml == old @ledger.meter_ml + flow_ml(@is_valve_on[..ring])
     invariant every patch: Patch {
       spec added_ml = if patch.ring < ring { (old self).flush_ml(patch) } else { 0 }
       @piped_ml(patch) == (old self).piped_ml(patch) + added_ml
     }
 
-    @is_open[ring] = @is_flushing(ring)
-    if @is_open[ring] { @pour(@arm.patch_under(ring)) }
+    @is_valve_on[ring] = @flush_runs_sprinkler(ring)
+    if @is_valve_on[ring] { @pour(@arm.patch_under(ring)) }
   }
 
   if @mode is :flushing(left) and left > 1 { @mode = :flushing(left - 1) } else { @stop() }

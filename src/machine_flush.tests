@@ -13,11 +13,11 @@ test "a flush runs every sprinkler for just its seconds, whatever the map wants"
   machine.begin_flush(seconds)
   for _ in 1..seconds {
     machine.tick()
-    expect machine.mode is :flushing(_) and not machine.is_open.has(false)
+    expect machine.mode is :flushing(_) and not machine.is_valve_on.has(false)
   }
 
   machine.tick()
-  expect machine.mode == :stopped and not machine.is_open.has(true)
+  expect machine.mode == :stopped and not machine.is_valve_on.has(true)
   expect machine.ledger.meter_ml == seconds * full_flow_ml
 
   machine.run_for(100)
@@ -46,7 +46,7 @@ test "a flush leaves shut a sprinkler that's over an excluded patch" {
   var machine = machine_with("0/1=x 1/0-27=x 71/0-27=x")
   machine.begin_flush(10)
   machine.run_for(5)
-  for ring, is_open in machine.is_open { expect is_open == (ring != 1) }
+  for ring, is_on in machine.is_valve_on { expect is_on == (ring != 1) }
 
   machine.run_for(5)
   expect machine.ledger.patches_ml[..3] == [10 * 64, 0, 10 * 320]
@@ -67,7 +67,7 @@ test "a new map shuts just the sprinklers that it excludes, and the flush goes o
   machine.begin_flush(10)
   machine.run_for(3)
   machine.load_map(map_from("0/1=x"))
-  expect machine.is_open[..3] == [false, false, true]
+  expect machine.is_valve_on[..3] == [false, false, true]
 
   machine.run_for(100)
   expect machine.ledger.patches_ml[..3] == [7 * 64, 3 * 192, 10 * 320]
@@ -83,7 +83,7 @@ test "a flush goes on through wind, mud and refused commands" {
   expect machine.resume_job() fails :no_job
   expect machine.cancel_job() fails :no_job
   expect machine.repair() fails :no_fault
-  expect not machine.is_open.has(false)
+  expect not machine.is_valve_on.has(false)
 
   machine.run_for(100)
   expect machine.mode == :stopped and machine.ledger.meter_ml == 10 * full_flow_ml
@@ -96,7 +96,7 @@ test "a second flush replaces the time that's left" {
   machine.begin_flush(10)
   machine.run_for(4)
   machine.begin_flush(seconds)
-  expect not machine.is_open.has(false)
+  expect not machine.is_valve_on.has(false)
 
   machine.run_for(100)
   expect machine.ledger.meter_ml == (4 + seconds) * full_flow_ml
@@ -112,7 +112,7 @@ test "a stop, a start or a job ends a flush at once" {
     else => machine.begin_job(order_for(9, 9, 5))
   }
 
-  expect machine.mode is not :flushing(_) and not machine.is_open.has(true)
+  expect machine.mode is not :flushing(_) and not machine.is_valve_on.has(true)
   machine.run_for(200)
   expect machine.ledger.meter_ml == 4 * full_flow_ml
 }
@@ -124,7 +124,7 @@ test "a flush stops a plain run, which doesn't carry on afterward" {
   var stopped = copy machine
   stopped.stop()
   machine.begin_flush(10)
-  expect machine.arm == stopped.arm and not machine.is_open.has(true)
+  expect machine.arm == stopped.arm and not machine.is_valve_on.has(true)
 
   machine.run_for(100)
   expect machine.mode == :stopped and machine.arm == stopped.arm

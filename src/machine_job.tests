@@ -22,7 +22,7 @@ test "a job walks to its arc dry and at full speed, and begins to water on arriv
   expect machine.arm.tower_bearing(tower_count) == 10_000 and machine.ledger.meter_ml == before_ml
 
   machine.run_for(1)
-  expect machine.is_open[27] and machine.cycle_seconds() == 10
+  expect machine.is_valve_on[27] and machine.cycle_seconds() == 10
 }
 
 test "a job's speed and pulses follow each pass's shares" {
@@ -30,16 +30,16 @@ test "a job's speed and pulses follow each pass's shares" {
   machine.begin_job(order_for(0, 0, 10))
   for (direction, shares) in [(Direction.forward, [10, 4, 1]), (:backward, [9, 3, 0])] {
     expect machine.mode == :running and machine.direction == direction
-    var open_seconds = [0; 3]
+    var on_seconds = [0; 3]
     for _ in 0..70 * shares[0] {
       machine.tick()
       for ring in 0..3 {
-        if machine.is_open[ring] { open_seconds[ring] += 1 }
+        if machine.is_valve_on[ring] { on_seconds[ring] += 1 }
       }
     }
 
     expect machine.arm.tower_bearing(tower_count) == 2500
-    for ring in 0..3 { expect open_seconds[ring] == 70 * shares[ring] }
+    for ring in 0..3 { expect on_seconds[ring] == 70 * shares[ring] }
     machine.run_for(70 * shares[0])
   }
 
@@ -83,7 +83,7 @@ test "once a job is done, a plain run gives the whole depth in one pass" {
 fn Machine.expect_to_wait(edit self, reason: Wait, seconds: Int) {
   (arm_then, meter_then) = (@arm, @ledger.meter_ml)
   for _ in 0..seconds {
-    expect @wait() == reason and @mode == :running and not @is_open.has(true)
+    expect @wait() == reason and @mode == :running and not @is_valve_on.has(true)
     for number in 1..=tower_count { expect not @arm.tower(number).is_driving }
     @tick()
   }
@@ -183,7 +183,7 @@ test "a resume changes nothing unless the job is paused" {
   before = machine
   machine.resume_job()
   expect machine.mode == before.mode and machine.job == before.job and machine.arm == before.arm
-  expect machine.cycle == before.cycle and machine.is_open == before.is_open
+  expect machine.cycle == before.cycle and machine.is_valve_on == before.is_valve_on
 }
 
 test "a cancel drops what's owed and the rest of the stride, so the next run gives just its own" {
@@ -354,7 +354,7 @@ test "a pass whose end tower is held at the edge begins to water, and doesn't th
   machine.begin_job(order_for(1, 1, 30))
   machine.tick()
   expect machine.arm.tower(tower_count).position_mm == sector_mm
-  expect machine.is_open[27] and machine.arm.tower(5).is_driving and machine.wait() is none
+  expect machine.is_valve_on[27] and machine.arm.tower(5).is_driving and machine.wait() is none
 
   machine.run_for(5000)
   expect machine.job?.stage is some(:done(_)) and machine.ledger.runoff_ml == 0

@@ -1,7 +1,7 @@
 // What has to stay true, from one second to the next, for a job to give just its depths with no
 // runoff. Only claims use this. In short, what a patch has had, what it's owed and what this leg
-// has yet to order for it always add up to its shares so far, and the ground has room for the last
-// two.
+// has yet to call for there always add up to its shares so far, and the ground has room for the
+// last two.
 
 part of machine
 
@@ -71,7 +71,7 @@ spec fn is_crossing(job: Job, patch: Patch) -> Bool {
 }
 
 // How far this leg had to go when the current stride began.
-spec fn Machine.strides_left_mm(self) -> Int { (@travel_left_mm else 0) + @cycle.moved_mm }
+spec fn Machine.unfinished_strides_mm(self) -> Int { (@travel_left_mm else 0) + @cycle.moved_mm }
 
 // The leg will end on its edge, and a pass has a whole number of strides to take.
 spec fn Machine.is_on_course(self, job: Job) -> Bool {
@@ -80,21 +80,21 @@ spec fn Machine.is_on_course(self, job: Job) -> Bool {
     and is_same_place(@arm.tower(7).position_mm + left_mm * @direction.sign, job.leg_end_mm())
     and (job.stage is :positioning
       or (@direction == job.direction
-        and @strides_left_mm() % 250 == 0
-        and 250 <= @strides_left_mm() <= 35_000
+        and @unfinished_strides_mm() % 250 == 0
+        and 250 <= @unfinished_strides_mm() <= 35_000
         and (@cycle.moved_mm == 0 or @cycle.heading == @direction)))
 }
 
-// What this leg has yet to order for a patch, after `counted` seconds of the cycle.
-spec fn Machine.unordered_ml(self, job: Job, patch: Patch, counted: Int) -> Int {
+// What this leg has yet to call for on a patch, after `counted` seconds of the cycle.
+spec fn Machine.uncalled_ml(self, job: Job, patch: Patch, counted: Int) -> Int {
   if is_crossing(job, patch) {
-    pulses_ml(patch, job.share_mm(@map.wanted(patch).mm()), @strides_left_mm() / 250, counted)
+    pulses_ml(patch, job.share_mm(@map.wanted(patch).mm()), @unfinished_strides_mm() / 250, counted)
   } else {
     0
   }
 }
 
-// What some strides order for a patch, less the first `counted` seconds of the first.
+// What some strides call for on a patch, less the first `counted` seconds of the first.
 spec fn pulses_ml(patch: Patch, share: Int, strides: Int, counted: Int) -> Int {
   opaque
   (strides * share - min(counted, share)) * nozzle_ml(patch)
@@ -104,10 +104,10 @@ spec fn pulses_ml(patch: Patch, share: Int, strides: Int, counted: Int) -> Int {
 // the arm is still at the edge, where it waits until there is.
 spec fn Machine.will_get_its_due(self, job: Job, patch: Patch, counted: Int) -> Bool {
   opaque
-  (owed, unordered_ml) = (@backlog.owed_seconds(patch), @unordered_ml(job, patch, counted))
-  @books().promised_ml(patch) + unordered_ml == due_ml(job, @map, patch)
+  (owed, uncalled_ml) = (@backlog.owed_seconds(patch), @uncalled_ml(job, patch, counted))
+  @books().promised_ml(patch) + uncalled_ml == due_ml(job, @map, patch)
     and (owed == 0 or is_crossing(job, patch))
-    and (@books().spare_ml(patch) >= unordered_ml
+    and (@books().spare_ml(patch) >= uncalled_ml
       or (@travel_left_mm == 35_000 and counted == 0 and owed == 0))
 }
 
@@ -130,7 +130,7 @@ pub spec fn Machine.is_on_plan(self) -> Bool {
 spec fn Machine.has_room_for_leg(self) -> Bool {
   opaque
   @job is some(job) and every patch: Patch {
-    @books().spare_ml(patch) >= @unordered_ml(job, patch, @cycle.seconds)
+    @books().spare_ml(patch) >= @uncalled_ml(job, patch, @cycle.seconds)
   }
 }
 

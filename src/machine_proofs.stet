@@ -3,12 +3,13 @@
 
 part of machine
 
-spec fn Machine.has_same_orders(self, before: Machine) -> Bool {
+spec fn Machine.has_same_settings(self, before: Machine) -> Bool {
   identical(@job, before.job) and identical(@map, before.map) and @direction == before.direction
 }
 
-spec fn Machine.has_same_place(self, before: Machine) -> Bool {
-  @has_same_orders(before)
+// The end tower is where it was, and has as far to go, under the same settings.
+spec fn Machine.has_same_travel(self, before: Machine) -> Bool {
+  @has_same_settings(before)
     and @travel_left_mm == before.travel_left_mm
     and @arm.tower(7).position_mm == before.arm.tower(7).position_mm
 }
@@ -48,7 +49,7 @@ proof fn none_gets_too_much(machine: Machine) {
       pulses_add_up(
         patch,
         job.share_mm(depth),
-        machine.strides_left_mm() / 250,
+        machine.unfinished_strides_mm() / 250,
         machine.cycle.seconds,
       )
       prove machine.piped_ml(patch) <= due_ml(job, machine.map, patch)
@@ -63,14 +64,14 @@ proof fn none_gets_too_much(machine: Machine) {
 proof fn work_has_room(machine: Machine, job: Job, patch: Patch) {
   require machine.job == job and job.is_open() and machine.is_working()
   require machine.is_on_course(job) and machine.will_get_its_due(job, patch, machine.cycle.seconds)
-  claim machine.books().spare_ml(patch) >= machine.unordered_ml(job, patch, machine.cycle.seconds)
+  claim machine.books().spare_ml(patch) >= machine.uncalled_ml(job, patch, machine.cycle.seconds)
 
   pulses_add_up(patch, job.share_mm(machine.map.wanted(patch).mm()), 140, 0)
 }
 
 // Drying, the wind and the inner towers' moves don't matter to the plan.
 proof fn resting_follows_plan(before: Machine, after: Machine) {
-  require after.has_same_place(before) and after.cycle == before.cycle
+  require after.has_same_travel(before) and after.cycle == before.cycle
   require identical(after.piped, before.piped) and identical(after.backlog, before.backlog)
   require every patch: Patch { after.ground.held_ml(patch) <= before.ground.held_ml(patch) }
   claim if before.has_job_on_plan(before.cycle.seconds) {
@@ -88,7 +89,7 @@ proof fn resting_follows_plan(before: Machine, after: Machine) {
 
 // Once the arm has left the edge, the room in the ground is for the whole leg.
 proof fn moving_follows_plan(before: Machine, after: Machine) {
-  require after.has_same_orders(before) and after.has_moved_on(before)
+  require after.has_same_settings(before) and after.has_moved_on(before)
   require identical(after.books(), before.books()) and after.cycle.seconds == before.cycle.seconds
   claim if before.is_working() and before.has_job_on_plan(before.cycle.seconds) {
     after.has_job_on_plan(before.cycle.seconds) and after.has_room_for_leg()
@@ -99,20 +100,20 @@ proof fn moving_follows_plan(before: Machine, after: Machine) {
       and before.has_job_on_plan(before.cycle.seconds) {
     prove every patch: Patch {
       after.will_get_its_due(job, patch, before.cycle.seconds)
-        and after.books().spare_ml(patch) >= after.unordered_ml(job, patch, before.cycle.seconds)
+        and after.books().spare_ml(patch) >= after.uncalled_ml(job, patch, before.cycle.seconds)
     } by {
       work_has_room(before, job, patch)
     }
   }
 }
 
-proof fn ordering_follows_plan(before: Machine, after: Machine, sector: Sector) {
+proof fn calling_follows_plan(before: Machine, after: Machine, sector: Sector) {
   require sector == before.stride_sector()
-  require after.has_same_place(before) and after.cycle == before.cycle
+  require after.has_same_travel(before) and after.cycle == before.cycle
   require identical(after.piped, before.piped) and identical(after.ground, before.ground)
   require every patch: Patch {
     after.backlog.owed_seconds(patch)
-      == before.backlog.owed_seconds(patch) + before.ordered_seconds(patch)
+      == before.backlog.owed_seconds(patch) + before.called_seconds(patch)
   }
 
   claim if before.has_job_on_plan(before.cycle.seconds) and before.has_room_for_leg() {
@@ -129,21 +130,21 @@ proof fn ordering_follows_plan(before: Machine, after: Machine, sector: Sector) 
       after.will_get_its_due(job, patch, counted + 1) and after.books().spare_ml(patch) >= 0
     } by {
       share = job.share_mm(before.map.wanted(patch).mm())
-      pulses_add_up(patch, share, before.strides_left_mm() / 250, counted)
-      pulses_add_up(patch, share, before.strides_left_mm() / 250, counted + 1)
+      pulses_add_up(patch, share, before.unfinished_strides_mm() / 250, counted)
+      pulses_add_up(patch, share, before.unfinished_strides_mm() / 250, counted + 1)
       added_ml = if is_crossing(job, patch) and counted < share { nozzle_ml(patch) } else { 0 }
-      prove before.ordered_seconds(patch)
+      prove before.called_seconds(patch)
         == if is_crossing(job, patch) and counted < share { 1 } else { 0 }
       prove after.books().owed_ml(patch) == before.books().owed_ml(patch) + added_ml
-      prove after.unordered_ml(job, patch, counted + 1)
-        == before.unordered_ml(job, patch, counted) - added_ml
+      prove after.uncalled_ml(job, patch, counted + 1)
+        == before.uncalled_ml(job, patch, counted) - added_ml
       prove before.will_get_its_due(job, patch, counted)
     }
   }
 }
 
 proof fn paying_follows_plan(before: Machine, after: Machine, counted: Int) {
-  require after.has_same_place(before) and after.cycle == before.cycle
+  require after.has_same_travel(before) and after.cycle == before.cycle
   require has_only_paid(after.books(), before.books())
   claim if before.has_job_on_plan(counted) { after.has_job_on_plan(counted) }
   claim if every patch: Patch { before.books().spare_ml(patch) >= 0 } {
@@ -152,7 +153,7 @@ proof fn paying_follows_plan(before: Machine, after: Machine, counted: Int) {
 }
 
 proof fn counting_follows_plan(before: Machine, after: Machine) {
-  require after.has_same_place(before) and identical(after.books(), before.books())
+  require after.has_same_travel(before) and identical(after.books(), before.books())
   require after.cycle.moved_mm == before.cycle.moved_mm
     and after.cycle.heading == before.cycle.heading
   claim if before.has_job_on_plan(after.cycle.seconds) {
@@ -160,9 +161,9 @@ proof fn counting_follows_plan(before: Machine, after: Machine) {
   }
 }
 
-// A cycle that ends has ordered its whole stride's water, and a leg's last leaves nothing owed.
+// A cycle that ends has called for its whole stride's water, and a leg's last leaves nothing owed.
 proof fn ending_a_cycle_follows_plan(before: Machine, after: Machine) {
-  require after.has_same_place(before) and identical(after.books(), before.books())
+  require after.has_same_travel(before) and identical(after.books(), before.books())
   require before.allowed_mm() <= 0 and before.cycle.seconds >= before.cycle_seconds()
   require not before.is_finishing()
   require after.cycle == if before.cycle.moved_mm == 250 { Cycle {} } else { before.cycle }
@@ -181,14 +182,14 @@ proof fn ending_a_cycle_follows_plan(before: Machine, after: Machine) {
     prove before.cycle.moved_mm == 250
     if job.stage is :crossing { strides_keep_to_the_leg(before, job) }
     prove every patch: Patch {
-      after.unordered_ml(job, patch, 0) == before.unordered_ml(job, patch, counted)
+      after.uncalled_ml(job, patch, 0) == before.uncalled_ml(job, patch, counted)
     } by {
       share = job.share_mm(before.map.wanted(patch).mm())
       prove if is_crossing(job, patch) {
         before.dose_mm(Patch { sector: before.stride_sector(), ring: patch.ring }) <= counted
       }
 
-      pulses_add_up(patch, share, before.strides_left_mm() / 250, counted)
+      pulses_add_up(patch, share, before.unfinished_strides_mm() / 250, counted)
     }
 
     if after.travel_left_mm == 0 {
@@ -199,7 +200,7 @@ proof fn ending_a_cycle_follows_plan(before: Machine, after: Machine) {
         prove before.will_get_its_due(job, patch, counted)
         pulses_add_up(patch, job.share_mm(before.map.wanted(patch).mm()), 0, 0)
         prove after.backlog.owed_seconds(patch) == 0
-        prove after.unordered_ml(job, patch, 0) == 0
+        prove after.uncalled_ml(job, patch, 0) == 0
       }
     } else {
       prove after.is_on_course(job)
@@ -210,7 +211,7 @@ proof fn ending_a_cycle_follows_plan(before: Machine, after: Machine) {
   }
 }
 
-// The walk orders no water, so it's finished at any point of a cycle.
+// The walk calls for no water, so it's finished at any point of a cycle.
 proof fn arriving_follows_plan(machine: Machine, counted: Int) {
   claim if machine.has_job_on_plan(counted) and machine.has_reached_arc() {
     machine.has_finished_leg()
@@ -226,7 +227,7 @@ proof fn a_new_job_follows_plan(machine: Machine) {
   claim machine.has_job_on_plan(0)
 }
 
-// The next leg has one more share to order in its sector. After the last, the shares are the depth.
+// The next leg has one more share to give in its sector. After the last, the shares are the depth.
 proof fn next_leg_follows_plan(before: Machine, after: Machine) {
   require before.job is some(was)
     and after.job is some(job)
@@ -252,7 +253,7 @@ proof fn next_leg_follows_plan(before: Machine, after: Machine) {
         pulses_add_up(patch, job.share_mm(depth), 140, 0)
         prove was.shares_mm(depth, count) == job.shares_mm(depth, count)
         prove due_ml(job, after.map, patch)
-          == due_ml(was, after.map, patch) + after.unordered_ml(job, patch, 0)
+          == due_ml(was, after.map, patch) + after.uncalled_ml(job, patch, 0)
       }
 
       none_gets_too_much(after)

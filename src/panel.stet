@@ -29,7 +29,7 @@ fn percent_of_cycle(machine: Machine, seconds: Int) -> Tenths {
 }
 
 fn share_percent(machine: Machine, ring: Ring) -> Tenths {
-  if machine.is_flushing(ring) {
+  if machine.flush_runs_sprinkler(ring) {
     100
   } else {
     percent_of_cycle(machine, machine.pulse_seconds(ring))
@@ -94,7 +94,7 @@ fn sprinkler_lines(machine: Machine) -> List<Text> {
   [
     ring_line("sector", ring => "{machine.arm.patch_under(ring).sector}"),
     ring_line("share_percent", ring => "{share_percent(machine, ring)}"),
-    ring_line("valve", ring => on_or_off(machine.is_open[ring])),
+    ring_line("valve", ring => on_or_off(machine.is_valve_on[ring])),
   ]
 }
 

@@ -174,7 +174,7 @@ type Step =
   | wind(WindKmh)
   | mud(TowerNumber, NearNorth, Grip)
   | flush(FlushSeconds)
-  | wait(seconds: u8)
+  | skip(seconds: u8)
 
 fn map_of(everywhere: Wanted, place: NearNorth, there: Wanted) -> Prescription {
   var map = Prescription()
@@ -196,7 +196,7 @@ fn Step.change(self) -> Change {
     :wind(kmh) => :wind(kmh)
     :mud(tower, place, grip) => :mud(tower, place.sector, grip)
     :flush(seconds) => :flush(seconds)
-    :wait(seconds) => :skip(Int(seconds) * 2)
+    :skip(seconds) => :skip(Int(seconds) * 2)
   }
 }
 

@@ -89,16 +89,16 @@ type Number = u64 where it <= 3
 type Pause = Int where 0 <= it <= 130
 
 // Each kind of skip leaves its own mark on the machine's clock.
-table Order | text: Str  | seconds: Int | reply: Str {
+table Sent  | text: Str  | seconds: Int | reply: Str {
   short     | "skip 1"   | 1            | "ok N\n"
   long      | "skip 100" | 100          | "ok N\n"
   refused   | "repair"   | 0            | "error N no_fault\n"
   malformed | "skip 1 1" | 0            | "error N bad_arguments\n"
 }
 
-type Event = arrive(Port, Number, Order) | pause(Pause)
+type Event = arrive(Port, Number, Sent) | pause(Pause)
 
-data Accepted { port: Port, number: Number, order: Order, second: Int }
+data Accepted { port: Port, number: Number, sent: Sent, second: Int }
 
 test "repeated and late changes from several callers agree with a plain list" (
   events: List<Event>,
@@ -109,23 +109,23 @@ test "repeated and late changes from several callers agree with a plain list" (
   for event in events {
     match event {
       :pause(seconds) => second += seconds
-      :arrive(port, number, order) => {
+      :arrive(port, number, sent) => {
         accepted.retain(each => second - each.second < 120)
         last = accepted.last_where(each => each.port == port)
         is_full = Set.of(accepted.map(each => each.port)).size == 2
         refusal: Str? = match last {
-          some(was) if number > was.number or (number, order) == (was.number, was.order) => none
+          some(was) if number > was.number or (number, sent) == (was.number, was.sent) => none
           some(_) => "error N stale\n"
           none => if is_full { "error N too_many_callers\n" } else { none }
         }
 
-        expected = if order == :malformed { order.reply } else { refusal else order.reply }
-        if order != :malformed and refusal is none {
-          if last?.number != number { skipped += order.seconds }
-          accepted.push(Accepted { port, number, order, second })
+        expected = if sent == :malformed { sent.reply } else { refusal else sent.reply }
+        if sent != :malformed and refusal is none {
+          if last?.number != number { skipped += sent.seconds }
+          accepted.push(Accepted { port, number, sent, second })
         }
 
-        received = request_from("{number} {order.text}")
+        received = request_from("{number} {sent.text}")
         reply = station.answer(Endpoint { ..remote, port }, received, started + 1s * second)
         expect reply == expected.replace("N", "{number}")
         expect station.machine.seconds == skipped
