@@ -8,7 +8,7 @@
 // The inner towers trail by a few strides, and by more at some times than at others. So a sprinkler
 // may reach a sector late, and then makes up what its patch is owed.
 
-part machine_flush, machine_job, machine_plan, machine_proofs
+part machine_flush, machine_job, machine_plan, machine_proofs, machine_rest
 
 import ./arc { entry_mm, is_same_place }
 import ./arm { Arm, motor_mm_per_second }
@@ -47,7 +47,7 @@ pub type Machine {
   pub readonly ledger: Ledger = Ledger(),
   pub readonly ground: Ground = Ground(),
   pub readonly wind: Wind = Wind(),
-  pub readonly is_valve_on: [Bool; ring_count] = [false; ring_count],  // each ring's sprinkler
+  pub readonly is_valve_on: [Bool; ring_count] = every_valve_off,  // each ring's sprinkler
   pub readonly job: Job? = none,  // the latest
   travel_left_mm: Int? = none,  // along the end tower's track, if the run has an end
   cycle: Cycle = Cycle {},
@@ -154,16 +154,18 @@ pub type Machine {
 
   // Until a plain run is started or a mud hole is dug, nothing brings on a fault, however wet the
   // ground gets.
-  claim every method except [start, set_mud_hole] {
+  claim every method except [start, set_mud_hole, switch_to] {
     if (old self).is_safe_from_faults() { @is_safe_from_faults() }
   }
 
   // Only a start, a new job or a resume sets it running, only a flush sets it flushing, and only a
   // repair clears a fault.
-  claim every method except [start, begin_job, resume_job] {
+  claim every method except [start, begin_job, resume_job, switch_to] {
     old @mode is :running or @mode is not :running
   }
-  claim every method except [begin_flush] { old @mode is :flushing(_) or @mode is not :flushing(_) }
+  claim every method except [begin_flush, switch_to] {
+    old @mode is :flushing(_) or @mode is not :flushing(_)
+  }
   claim every method except [repair] { old @mode is not :faulted(_) or @mode == old @mode }
 
   // No tower moves during a flush. Only another flush puts off its end, and only a stop, a start or
@@ -255,23 +257,14 @@ pub fn Machine.load_map(edit self, take map: Prescription) fails Refusal {
 
   proof none_gets_too_much(self)
   if @has_open_job() { fail :job_open }
-  for ring in 0..ring_count {
-    if map.wanted(@arm.patch_under(ring)) is :excluded { @is_valve_on[ring] = false }
-  }
-
+  @shut_excluded_valves(map)
   @backlog.cancel_changed(@map, map)
   @map = map
 }
 
-fn Machine.rest_unless_working(edit self) {
-  if @is_working() or @mode is :flushing(_) { return }
-  @arm.stop_motors()
-  @is_valve_on = [false; ring_count]
-}
-
 pub fn Machine.set_wind(edit self, kmh: WindKmh) {
   @wind.kmh = kmh
-  @rest_unless_working()
+  @rest_if_waiting()
   proof resting_follows_plan(old self, self)
 }
 
@@ -296,8 +289,7 @@ pub fn Machine.start(edit self, direction: Direction, degrees: Degrees?) fails R
   proof none_gets_too_much(self)
   if @mode is :faulted(_) { fail :needs_repair }
   if @has_open_job() { fail :job_open }
-  if @mode is :flushing(_) { @stop() }
-  @mode = :running
+  @switch_to(:running)
   @direction = direction
   @travel_left_mm = degrees.map(it => it * 1000 * tower_count)
 }
@@ -306,10 +298,7 @@ pub fn Machine.start(edit self, direction: Direction, degrees: Degrees?) fails R
 pub fn Machine.stop(edit self) {
   claim @mode == if old @mode is :running | :flushing(_) { :stopped } else { old @mode }
 
-  if @mode is :stopped | :faulted(_) { return }
-  @mode = :stopped
-  @arm.stop_motors()
-  @is_valve_on = [false; ring_count]
+  if @mode is not :faulted(_) { @switch_to(:stopped) }
 }
 
 // A crew fills the mud holes that the towers stand in, and straightens the arm.
@@ -391,7 +380,7 @@ fn Machine.travel(edit self) {
   // There are no false alarms.
   claim (@mode is :running) == (@arm.is_in_line() and @arm.grip(7, @ground) > 0)
 
-  @is_valve_on = [false; ring_count]
+  @is_valve_on = every_valve_off
   moved_mm = @arm.drive(@direction, @step_limit_mm(), @ground)
   proof arm.keeping_together_keeps_slack(old @arm, @arm, @direction)
   @cycle.moved_mm += moved_mm
@@ -399,7 +388,7 @@ fn Machine.travel(edit self) {
   @travel_left_mm = @travel_left_mm.map(left => left - moved_mm)
   if find_fault(@arm, @ground) is some(fault) {
     @mode = :faulted(fault)
-    @arm.stop_motors()
+    come_to_rest(edit @arm, edit @is_valve_on)
   }
 }
 

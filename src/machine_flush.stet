@@ -19,8 +19,7 @@ pub fn Machine.begin_flush(edit self, seconds: FlushSeconds) fails Refusal {
 
   if @mode is :faulted(_) { fail :needs_repair }
   if @has_open_job() { fail :job_open }
-  if @mode is :running { @stop() }
-  @mode = :flushing(seconds)
+  @switch_to(:flushing(seconds))
 }
 
 // Not even a flush runs a sprinkler over an excluded patch.

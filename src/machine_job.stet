@@ -56,15 +56,6 @@ pub fn Machine.wait(self) -> Wait? {
   if is_about_to_begin and not @has_room_for_pass(job.sector()) { :ground } else { none }
 }
 
-pub fn Machine.is_working(self) -> Bool {
-  claim @has_open_job() or result == (@mode is :running)
-  claim if @job is some(job) and job.stage is :crossing and job.order.max_wind_kmh is some(limit) {
-    @wind.kmh <= limit or not result
-  }
-
-  @mode is :running and @wait() is none
-}
-
 // There's no fault, no plain run and no mud hole, and the arm has slack, as any does whose towers
 // are within 100 mm of their lines.
 spec fn Machine.is_safe_from_faults(self) -> Bool {
@@ -101,11 +92,10 @@ pub fn Machine.begin_job(edit self, order: Order) fails Refusal {
   approach = order.arc.approach(@arm.tower(tower_count).position_mm)
   planned = jobs.plan(order, @map, approach.first_pass, @reading()) else fail :nothing_to_water
 
-  if @mode is :flushing(_) { @stop() }
+  @switch_to(:running)
   @drop_owed_water()
   @job = planned
   @piped = proof_only(Piped {})
-  @mode = :running
   @direction = approach.walk.direction
   @travel_left_mm = approach.walk.distance_mm
   proof a_new_job_follows_plan(self)
@@ -164,7 +154,12 @@ fn Machine.finish_leg(edit self) {
   edit job = @job else panic("a job is open")
   job.finish_leg(now)
   @direction = job.direction
-  if job.is_open() { @travel_left_mm = sector_mm } else { @stop() }
-  @rest_unless_working()
+  if job.is_open() {
+    @travel_left_mm = sector_mm
+    @rest_if_waiting()
+  } else {
+    @stop()
+  }
+
   proof next_leg_follows_plan(old self, self)
 }
