@@ -144,19 +144,19 @@ pub fn Arm.tower_out_of_line(self) -> TowerNumber? {
   none
 }
 
-// Runs the motors for a second, in which the end tower goes at most `allowed_mm`. Returns how far
+// Runs the motors for a second, in which the end tower goes at most `limit_mm`. Returns how far
 // it went.
-pub fn Arm.drive(edit self, direction: Direction, allowed_mm: Int, terrain: Ground) -> Int {
+pub fn Arm.drive(edit self, direction: Direction, limit_mm: Int, terrain: Ground) -> Int {
   claim @tower(tower_count).position_mm
     == (old self).tower(tower_count).position_mm + result * direction.sign
-  claim result <= allowed_mm and result <= 50
-  claim if allowed_mm >= 0 { result >= 0 }
+  claim result <= limit_mm and result <= 50
+  claim if limit_mm >= 0 { result >= 0 }
   claim if terrain.has_no_mud_holes() {
     every number in 1..tower_count { @has_followed(old self, number, direction) }
   }
 
-  end_step_mm = min(allowed_mm, @mm_per_second(tower_count, terrain))
-  @towers[tower_count - 1].is_driving = allowed_mm > 0
+  end_step_mm = min(limit_mm, @mm_per_second(tower_count, terrain))
+  @towers[tower_count - 1].is_driving = limit_mm > 0
   @towers[tower_count - 1].position_mm += end_step_mm * direction.sign
 
   for number in reverse 1..tower_count {

@@ -8,7 +8,7 @@
 // The inner towers trail by a few strides, and by more at some times than at others. So a sprinkler
 // may reach a sector late, and then makes up what its patch is owed.
 
-part machine_flush, machine_job, machine_plan, machine_proofs, machine_rest
+part machine_flush, machine_job, machine_plan, machine_proofs, machine_rest, machine_stride
 
 import ./arc { entry_mm, is_same_place }
 import ./arm { Arm, motor_mm_per_second }
@@ -22,10 +22,6 @@ import ./ledger { Ledger }
 import ./prescription { DepthMm, Prescription }
 import ./wind { Wind, WindKmh }
 
-const stride_mm = 250
-pub const stride_seconds = stride_mm / motor_mm_per_second
-const strides_per_sector = sector_mm / stride_mm
-
 // How far a run goes before it parks: up to a hundred turns.
 pub type Degrees = Int where 1 <= it <= 36_000
 
@@ -34,9 +30,6 @@ pub type Fault = out_of_line(TowerNumber) | end_tower_stuck
 
 pub type Mode = stopped | running | flushing(left: FlushSeconds) | faulted(Fault)
 pub type Refusal = needs_repair | no_fault | job_open | no_job | nothing_to_water
-
-// How much of the current cycle is done, and which way the end tower last moved in it.
-data Cycle { seconds: Size = 0, moved_mm: Int = 0, heading: Direction = :forward }
 
 pub type Machine {
   pub readonly seconds: Int = 0,
@@ -198,20 +191,6 @@ spec fn flow_ml(is_on: [Bool]) -> Int {
   range_list(0, is_on.size).sum(ring => if is_on[ring] { 64 * (2 * ring + 1) } else { 0 })
 }
 
-// The sector that this cycle waters. Each gets the same number of strides, since one that crosses
-// an edge counts for the sector that it enters, and one that only reaches an edge doesn't.
-fn Machine.stride_sector(self) -> Sector {
-  position_mm = @arm.tower(tower_count).position_mm
-  left_mm = stride_mm - @cycle.moved_mm
-  heading = if left_mm == 0 { @cycle.heading } else { @direction }
-  last_mm = match heading {
-    :forward => position_mm + left_mm - 1
-    :backward => position_mm - left_mm
-  }
-
-  field.sector_at(last_mm.floor_div(tower_count))
-}
-
 // Where a sprinkler's water lands. On the very edge of the stride's sector it's still over that
 // one, so that it can finish its pulse there.
 fn landing_patch(ring: Ring, bearing: Int, stride_sector: Sector) -> Patch {
@@ -320,54 +299,6 @@ pub fn Machine.repair(edit self) fails Refusal {
 fn find_fault(towers: Arm, terrain: Ground) -> Fault? {
   if towers.tower_out_of_line() is some(number) { return :out_of_line(number) }
   if towers.grip(tower_count, terrain) == 0 { :end_tower_stuck } else { none }
-}
-
-// How much further the end tower may go in this cycle.
-fn Machine.allowed_mm(self) -> Int {
-  min(stride_mm - @cycle.moved_mm, @travel_left_mm else stride_mm)
-}
-
-// An edge is part of the sector that's clockwise of it, so a sprinkler that gets there is shut if
-// its next patch is excluded. The stride's last millimeter comes after such a pulse has ended.
-fn Machine.must_stop_short(self) -> Bool {
-  left_mm = stride_mm - @cycle.moved_mm
-  ends_on_edge = (@arm.tower(tower_count).position_mm + left_mm) % sector_mm == 0
-  if @direction != :forward or left_mm == 0 or not ends_on_edge { return false }
-
-  sector = @stride_sector()
-  next = (sector + 1) % field.sector_count
-  for ring in 0..ring_count {
-    is_pulsing = @cycle.seconds < @dose_mm(Patch { sector, ring })
-    if is_pulsing and @map.wanted(Patch { sector: next, ring }) is :excluded { return true }
-  }
-
-  false
-}
-
-// At the end of a run there's no next stride to draw the inner towers on. So if a patch is still
-// owed water they close up, and the run lasts until its sprinkler has paid or can get no nearer.
-// A job's leg lasts until it has paid.
-fn Machine.is_finishing(self) -> Bool {
-  claim if @has_open_job() and @travel_left_mm == 0 and not result {
-    @owes_nothing_in(@stride_sector())
-  }
-
-  if @travel_left_mm != 0 { return false }
-  (sector, can_move) = (@stride_sector(), @arm.can_close_up(@direction, @ground))
-  for ring in 0..ring_count {
-    is_owed = @backlog.owed_seconds(Patch { sector, ring }) > 0
-    if is_owed and (@has_open_job() or can_move or @pulse_seconds(ring) > 0) { return true }
-  }
-
-  false
-}
-
-// How far the end tower may go in this second. In a job it stands still while wet ground holds a
-// tower back. That isn't one of the job's waits, since the other towers and the sprinklers go on.
-fn Machine.step_limit_mm(self) -> Int {
-  if @has_open_job() and @arm.has_straggler(@direction, @ground) { return 0 }
-  limit_mm = if @must_stop_short() { stride_mm - @cycle.moved_mm - 1 } else { stride_mm }
-  min(@allowed_mm(), limit_mm)
 }
 
 // Moves the arm for a second. That leaves the sprinklers shut, until they've been checked for where
@@ -518,6 +449,37 @@ fn Machine.is_making_up(self) -> Bool {
   false
 }
 
+// A run or a job's leg has gone its distance, but goes on until its last stride's water is given.
+fn Machine.is_finishing(self) -> Bool {
+  claim if @has_open_job() and @travel_left_mm == 0 and not result {
+    @owes_nothing_in(@stride_sector())
+  }
+
+  if @travel_left_mm != 0 { return false }
+  if @has_open_job() { @must_leg_go_on() } else { @must_plain_run_go_on() }
+}
+
+// A job's depths are exact, so its leg lasts until all that's owed has been paid.
+fn Machine.must_leg_go_on(self) -> Bool {
+  sector = @stride_sector()
+  for ring in 0..ring_count {
+    if @backlog.owed_seconds(Patch { sector, ring }) > 0 { return true }
+  }
+
+  false
+}
+
+// A plain run gives up on an owed patch once its sprinkler can't run and can get no nearer.
+fn Machine.must_plain_run_go_on(self) -> Bool {
+  (sector, can_move) = (@stride_sector(), @arm.can_close_up(@direction, @ground))
+  for ring in 0..ring_count {
+    is_owed = @backlog.owed_seconds(Patch { sector, ring }) > 0
+    if is_owed and (can_move or @pulse_seconds(ring) > 0) { return true }
+  }
+
+  false
+}
+
 fn Machine.advance_cycle(edit self) {
   // A cycle counts each second once, and lasts for its whole stride and for every patch's pulse.
   claim @cycle == Cycle { ..old @cycle, seconds: old @cycle.seconds + 1 }
@@ -536,11 +498,11 @@ fn Machine.advance_cycle(edit self) {
   spec counted = self
   proof counting_follows_plan(old self, self)
   proof none_gets_too_much(self)
-  if @allowed_mm() > 0 or @cycle.seconds < @cycle_seconds() { return }
+  if not @is_stride_over() or @cycle.seconds < @cycle_seconds() { return }
   if @is_making_up() or @is_finishing() { return }
 
   // A run can end partway through a stride, whose water mustn't be given again by the next run.
-  if @cycle.moved_mm == stride_mm { @cycle = Cycle {} }
+  if @cycle.stride_left_mm() == 0 { @cycle = Cycle {} }
   proof ending_a_cycle_follows_plan(counted, self)
   if @travel_left_mm != 0 { return }
   if @has_open_job() { @finish_leg() } else { @stop() }
@@ -624,6 +586,8 @@ fn Machine.tick(edit self) {
     return
   }
 
+  // There's no next stride to draw the inner towers on, so one that's too little behind to start
+  // by itself would never bring its sprinklers to the patches that they owe.
   if @is_finishing() { @arm.start_inner_motors() }
   proof resting_follows_plan(old self, self)
   @work()

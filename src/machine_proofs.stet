@@ -164,7 +164,7 @@ proof fn counting_follows_plan(before: Machine, after: Machine) {
 // A cycle that ends has called for its whole stride's water, and a leg's last leaves nothing owed.
 proof fn ending_a_cycle_follows_plan(before: Machine, after: Machine) {
   require after.has_same_travel(before) and identical(after.books(), before.books())
-  require before.allowed_mm() <= 0 and before.cycle.seconds >= before.cycle_seconds()
+  require before.is_stride_over() and before.cycle.seconds >= before.cycle_seconds()
   require not before.is_finishing()
   require after.cycle == if before.cycle.moved_mm == 250 { Cycle {} } else { before.cycle }
   claim if before.has_job_on_plan(before.cycle.seconds) and not before.has_reached_arc() {
