@@ -43,6 +43,7 @@ pub type Machine {
   pub readonly is_valve_on: [Bool; ring_count] = every_valve_off,  // each ring's sprinkler
   pub readonly job: Job? = none,  // the latest
   travel_left_mm: Int? = none,  // along the end tower's track, if the run has an end
+  has_begun_leg: Bool = false,  // whether a job has worked a second of its current leg
   cycle: Cycle = Cycle {},
   backlog: Backlog = Backlog(),
   piped: ProofOnly<Piped> = proof_only(Piped {}),
@@ -541,6 +542,8 @@ fn Machine.work(edit self) {
       and @ledger.runoff_ml == old @ledger.runoff_ml
   }
 
+  // The sprinklers begin a job's sector even if the end tower is held at its edge.
+  @has_begun_leg = true
   before = @arm
   @travel()
   proof moving_follows_plan(old self, self)

@@ -51,9 +51,7 @@ pub fn Machine.wait(self) -> Wait? {
   if job.stage is not :crossing { return none }
   if job.order.max_wind_kmh is some(limit) and @wind.kmh > limit { return :wind }
 
-  // The sprinklers can begin a sector while the end tower is still held at its edge.
-  is_about_to_begin = @travel_left_mm == sector_mm and @cycle.seconds == 0
-  if is_about_to_begin and not @has_room_for_pass(job.sector()) { :ground } else { none }
+  if @has_begun_leg or @has_room_for_pass(job.sector()) { none } else { :ground }
 }
 
 // There's no fault, no plain run and no mud hole, and the arm has slack, as any does whose towers
@@ -156,6 +154,7 @@ fn Machine.finish_leg(edit self) {
   @direction = job.direction
   if job.is_open() {
     @travel_left_mm = sector_mm
+    @has_begun_leg = false
     @rest_if_waiting()
   } else {
     @stop()

@@ -101,14 +101,14 @@ spec fn pulses_ml(patch: Patch, share: Int, strides: Int, counted: Int) -> Int {
 }
 
 // The rest of the leg will give a patch just what it's due. The ground has room for that, unless
-// the arm is still at the edge, where it waits until there is.
+// the leg hasn't begun, and then the arm waits at the edge until there is.
 spec fn Machine.will_get_its_due(self, job: Job, patch: Patch, counted: Int) -> Bool {
   opaque
   (owed, uncalled_ml) = (@backlog.owed_seconds(patch), @uncalled_ml(job, patch, counted))
   @books().promised_ml(patch) + uncalled_ml == due_ml(job, @map, patch)
     and (owed == 0 or is_crossing(job, patch))
     and (@books().spare_ml(patch) >= uncalled_ml
-      or (@travel_left_mm == 35_000 and counted == 0 and owed == 0))
+      or (not @has_begun_leg and @travel_left_mm == 35_000 and counted == 0 and owed == 0))
 }
 
 // A job is open, and is on its plan after `counted` seconds of the cycle.

@@ -11,6 +11,7 @@ spec fn Machine.has_same_settings(self, before: Machine) -> Bool {
 spec fn Machine.has_same_travel(self, before: Machine) -> Bool {
   @has_same_settings(before)
     and @travel_left_mm == before.travel_left_mm
+    and @has_begun_leg == before.has_begun_leg
     and @arm.tower(7).position_mm == before.arm.tower(7).position_mm
 }
 
@@ -87,7 +88,7 @@ proof fn resting_follows_plan(before: Machine, after: Machine) {
   }
 }
 
-// Once the arm has left the edge, the room in the ground is for the whole leg.
+// Once a leg has begun, the room in the ground is for the whole leg.
 proof fn moving_follows_plan(before: Machine, after: Machine) {
   require after.has_same_settings(before) and after.has_moved_on(before)
   require identical(after.books(), before.books()) and after.cycle.seconds == before.cycle.seconds
@@ -233,7 +234,7 @@ proof fn next_leg_follows_plan(before: Machine, after: Machine) {
     and after.job is some(job)
     and job.is_a_leg_on_from(was)
     and after.direction == job.direction
-    and (job.stage is :done(_) or after.travel_left_mm == 35_000)
+    and (job.stage is :done(_) or (after.travel_left_mm == 35_000 and not after.has_begun_leg))
   require identical(after.map, before.map) and identical(after.books(), before.books())
   require after.arm.tower(7).position_mm == before.arm.tower(7).position_mm
   claim if before.has_finished_leg() and after.cycle == Cycle {} {
