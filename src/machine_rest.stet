@@ -32,6 +32,7 @@ fn come_to_rest(edit towers: Arm, edit is_valve_on: [Bool; ring_count]) {
 // A run or a job that replaces a run carries on from it, and so does a flush that replaces a flush.
 fn Machine.switch_to(edit self, mode: Mode) {
   proved require @mode is not :faulted(_)
+  proved require mode is not :flushing(_) or not @has_open_job()
   claim @mode == mode
 
   carries_on = (@mode, mode) is (:running, :running) | (:flushing(_), :flushing(_))
