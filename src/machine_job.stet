@@ -16,20 +16,6 @@ pub fn Machine.reading(self) -> Reading {
   }
 }
 
-// The depth that the arm gives a patch as it crosses it now.
-fn Machine.dose_mm(self, patch: Patch) -> DepthMm {
-  claim result <= @map.wanted(patch).mm()
-  claim @has_open_job() or result == @map.wanted(patch).mm()
-
-  depth_mm = @map.wanted(patch).mm()
-  job = @job else return depth_mm
-  match job.stage {
-    :positioning => 0
-    :crossing => job.share_mm(depth_mm)
-    :done(_) | :cancelled(_) => depth_mm
-  }
-}
-
 // The wind isn't counted on to take any of it, since it may drop.
 fn Machine.has_room_for_pass(self, sector: Sector) -> Bool {
   claim result == every ring in 0..ring_count {

@@ -15,11 +15,6 @@ spec fn Machine.has_same_travel(self, before: Machine) -> Bool {
     and @arm.tower(7).position_mm == before.arm.tower(7).position_mm
 }
 
-proof fn payments_chain(first: Books, second: Books, third: Books) {
-  require has_only_paid(second, first), identical(third, second) or has_only_paid(third, second)
-  claim has_only_paid(third, first)
-}
-
 proof fn pulses_add_up(patch: Patch, share: Int, strides: Int, counted: Int) {
   require share >= 0 and counted >= 0
 
