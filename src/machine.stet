@@ -1,12 +1,7 @@
 // The whole irrigator, which advances one simulated second at a time.
-//
-// It works in cycles. In each, the end tower takes one stride, and each patch of that stride's
-// sector is owed as many seconds of its sprinkler as it wants millimeters. The cycle lasts until
-// both are done. So the deepest patch sets the speed, and a patch's depth doesn't depend on how
-// long the cycles take.
 
-part machine_books, machine_flush, machine_job, machine_job_plan, machine_job_proofs
-part machine_rest, machine_stride, machine_water
+part machine_books, machine_cycle, machine_flush, machine_job, machine_job_plan, machine_job_proofs
+part machine_rest, machine_stride, machine_tick, machine_travel, machine_water
 
 import ./arc { entry_mm, is_same_place }
 import ./arm { Arm, motor_mm_per_second }
@@ -22,9 +17,6 @@ import ./wind { Wind, WindKmh }
 
 // How far a run goes before it parks: up to a hundred turns.
 pub type Degrees = Int where 1 <= it <= 36_000
-
-// A stuck end tower leaves the arm straight, so it needs a fault of its own.
-pub type Fault = out_of_line(TowerNumber) | end_tower_stuck
 
 pub type Mode = stopped | running | flushing(left: FlushSeconds) | faulted(Fault)
 pub type Refusal = needs_repair | no_fault | job_open | no_job | nothing_to_water
@@ -183,17 +175,6 @@ pub fn Machine.new() -> Machine {
   Machine {}
 }
 
-// How long a cycle takes where the arm is now, on firm ground and with nothing to make up.
-pub fn Machine.cycle_seconds(self) -> Int {
-  claim every ring in 0..ring_count { @dose_mm(Patch { sector: @stride_sector(), ring }) <= result }
-
-  sector = @stride_sector()
-  var longest = stride_seconds
-  for ring in 0..ring_count { longest = max(longest, @dose_mm(Patch { sector, ring })) }
-
-  longest
-}
-
 // A sprinkler whose patch it excludes is shut at once. The others follow it from the next second.
 pub fn Machine.load_map(edit self, take map: Prescription) fails Refusal {
   claim fails == (old self).has_open_job()
@@ -264,205 +245,4 @@ pub fn Machine.repair(edit self) fails Refusal {
   @arm.realign()
   @mode = :stopped
   proof resting_follows_plan(old self, self)
-}
-
-fn find_fault(towers: Arm, terrain: Ground) -> Fault? {
-  if towers.tower_out_of_line() is some(number) { return :out_of_line(number) }
-  if towers.grip(tower_count, terrain) == 0 { :end_tower_stuck } else { none }
-}
-
-// Moves the arm for a second. That leaves the sprinklers shut, until they've been checked for where
-// they went.
-fn Machine.travel(edit self) {
-  proved require @mode is :running
-  claim @stride_sector() == (old self).stride_sector() and @cycle.seconds == old @cycle.seconds
-  claim @has_moved_on(old self)
-
-  // There are no false alarms.
-  claim (@mode is :running) == (@arm.is_in_line() and @arm.grip(7, @ground) > 0)
-
-  @is_valve_on = every_valve_off
-  moved_mm = @arm.drive(@direction, @step_limit_mm(), @ground)
-  proof arm.keeping_together_keeps_slack(old @arm, @arm, @direction)
-  @cycle.moved_mm += moved_mm
-  if moved_mm > 0 { @cycle.heading = @direction }
-  @travel_left_mm = @travel_left_mm.map(left => left - moved_mm)
-  if find_fault(@arm, @ground) is some(fault) {
-    @mode = :faulted(fault)
-    come_to_rest(edit @arm, edit @is_valve_on)
-  }
-}
-
-// A sprinkler that's shut doesn't count, since it may have to move before it can run.
-fn Machine.is_making_up(self) -> Bool {
-  sector = @stride_sector()
-  for ring in 0..ring_count {
-    if @is_valve_on[ring] and @backlog.owed_seconds(Patch { sector, ring }) > 0 { return true }
-  }
-
-  false
-}
-
-// A run or a job's leg has gone its distance, but goes on until its last stride's water is given.
-fn Machine.is_finishing(self) -> Bool {
-  claim if @has_open_job() and @travel_left_mm == 0 and not result {
-    @owes_nothing_in(@stride_sector())
-  }
-
-  if @travel_left_mm != 0 { return false }
-  if @has_open_job() { @must_leg_go_on() } else { @must_plain_run_go_on() }
-}
-
-// A job's depths are exact, so its leg lasts until all that's owed has been paid.
-fn Machine.must_leg_go_on(self) -> Bool {
-  sector = @stride_sector()
-  for ring in 0..ring_count {
-    if @backlog.owed_seconds(Patch { sector, ring }) > 0 { return true }
-  }
-
-  false
-}
-
-// A plain run gives up on an owed patch once its sprinkler can't run and can get no nearer.
-fn Machine.must_plain_run_go_on(self) -> Bool {
-  (sector, can_move) = (@stride_sector(), @arm.can_close_up(@direction, @ground))
-  for ring in 0..ring_count {
-    is_owed = @backlog.owed_seconds(Patch { sector, ring }) > 0
-    if is_owed and (can_move or @pulse_seconds(ring) > 0) { return true }
-  }
-
-  false
-}
-
-fn Machine.advance_cycle(edit self) {
-  // A cycle counts each second once, and lasts for its whole stride and for every patch's pulse.
-  claim @cycle == Cycle { ..old @cycle, seconds: old @cycle.seconds + 1 }
-    or (@cycle == Cycle {} and old @cycle.moved_mm == 250 and every ring in 0..ring_count {
-      spec patch = Patch { sector: (old self).stride_sector(), ring }
-      (old self).dose_mm(patch) <= old @cycle.seconds + 1
-    })
-
-  claim if (old self).has_job_on_plan(old @cycle.seconds + 1) and not (old self).has_reached_arc() {
-    @is_on_plan() and @has_kept_to_job(old self)
-  }
-
-  claim (old self).has_open_job() or identical(@job, old @job)
-
-  @cycle.seconds += 1
-  spec counted = self
-  proof counting_follows_plan(old self, self)
-  proof none_gets_too_much(self)
-  if not @is_stride_over() or @cycle.seconds < @cycle_seconds() { return }
-  if @is_making_up() or @is_finishing() { return }
-
-  // A run can end partway through a stride, whose water mustn't be given again by the next run.
-  if @cycle.stride_left_mm() == 0 { @cycle = Cycle {} }
-  proof ending_a_cycle_follows_plan(counted, self)
-  if @travel_left_mm != 0 { return }
-  if @has_open_job() { @finish_leg() } else { @stop() }
-}
-
-// One second of travel and water.
-fn Machine.work(edit self) {
-  proved require @mode is :running
-
-  // No sprinkler runs if any part of its path, either way, is over an excluded patch.
-  claim every ring in 0..ring_count { @ran_clear(ring, old @arm) }
-
-  // Water leaves by the valves that are on, and no others.
-  claim @ledger.meter_ml == old @ledger.meter_ml + flow_ml(@is_valve_on)
-
-  // A patch is given just the seconds that its own depth calls for, and what it isn't given stays
-  // owed. The sector doesn't change as the stride goes on.
-  claim @stride_sector() == (old self).stride_sector()
-  claim every patch: Patch {
-    spec called = if @mode is :running { (old self).called_seconds(patch) } else { 0 }
-    @given_seconds(patch) + @backlog.owed_seconds(patch)
-      == (old @backlog).owed_seconds(patch) + called
-  }
-
-  claim every patch: Patch {
-    @given_seconds(patch) == 1 or @ledger.applied_ml(patch) == (old @ledger).applied_ml(patch)
-  }
-
-  claim if @mode is :running {
-    every ring in 0..ring_count { @ran_if_it_could(ring, old @arm) }
-  }
-
-  // A job stays on its plan, once this second has been counted.
-  claim if (old self).is_working() and (old self).has_job_on_plan(@cycle.seconds) {
-    @has_job_on_plan(@cycle.seconds + if @mode is :running { 1 } else { 0 })
-      and @ledger.runoff_ml == old @ledger.runoff_ml
-  }
-
-  // The sprinklers begin a job's sector even if the end tower is held at its edge.
-  @has_begun_leg = true
-  before = @arm
-  @travel()
-  proof moving_follows_plan(old self, self)
-  if @mode is not :running { return }
-  spec moved = self
-  @call_for_water()
-  proof calling_follows_plan(moved, self, moved.stride_sector())
-  spec unpaid = self
-  @water(before)
-  proof paying_follows_plan(unpaid, self, @cycle.seconds + 1)
-}
-
-fn Machine.tick(edit self) {
-  // The water is off even in the second when a tower goes out of line.
-  claim @arm.is_in_line() or @ledger == old @ledger
-  claim (old self).is_working() or @arm == old @arm
-  claim (old self).is_working() or old @mode is :flushing(_) or @ledger == old @ledger
-
-  // Unless it's waiting, a running machine does each second's work once. It waters in no other way
-  // but a flush, and drops no water.
-  claim Machine.work.calls.size == if (old self).is_working() { 1 } else { 0 }
-  claim never uses Machine.call_for_water except [Machine.work]
-  claim never uses Machine.sprinkle except [Machine.work]
-  claim never uses Machine.pour except [Machine.sprinkle, Machine.flush_for_a_second]
-  claim never uses Machine.drop_owed_water
-
-  // The cycle counts that second, so it isn't called for again.
-  claim if (old self).is_working() and @mode is :running {
-    @cycle.seconds == old @cycle.seconds + 1 or @cycle == Cycle {}
-  }
-
-  claim if (old self).is_on_plan() { @is_on_plan() }
-  claim if (old self).has_job_on_plan(old @cycle.seconds) { @has_kept_to_job(old self) }
-  claim if old @mode is :flushing(_) { @has_flushed(old self, 1) }
-  claim if old @mode is :stopped { @has_same_run(old self) and identical(@piped, old @piped) }
-
-  is_working = @is_working()
-  @seconds += 1
-  if @seconds % ground.drying_interval_seconds == 0 { @ground.dry_one_step() }
-  proof resting_follows_plan(old self, self)
-  if not is_working {
-    if @mode is :flushing(_) { @flush_for_a_second() }
-    return
-  }
-
-  // There's no next stride to draw the inner towers on, so one that's too little behind to start
-  // by itself would never bring its sprinklers to the patches that they owe.
-  if @is_finishing() { @arm.start_inner_motors() }
-  proof resting_follows_plan(old self, self)
-  @work()
-
-  proof arriving_follows_plan(self, @cycle.seconds + if @mode is :running { 1 } else { 0 })
-  if @has_reached_arc() { @begin_passes() } else if @mode is :running { @advance_cycle() }
-}
-
-pub fn Machine.run_for(edit self, seconds: Int) {
-  claim @seconds == old @seconds + max(seconds, 0)
-  claim if old @mode is :flushing(left) { @has_flushed(old self, min(max(seconds, 0), left)) }
-
-  for passed in 0..seconds {
-    invariant @seconds == old @seconds + passed
-    invariant if old @mode is :flushing(left) { @has_flushed(old self, min(passed, left)) }
-    invariant if (old self).is_safe_from_faults() { @is_safe_from_faults() }
-    invariant if (old self).is_on_plan() { @is_on_plan() }
-    invariant if (old self).has_job_on_plan(old @cycle.seconds) { @has_kept_to_job(old self) }
-
-    @tick()
-  }
 }

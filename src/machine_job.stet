@@ -40,15 +40,6 @@ pub fn Machine.wait(self) -> Wait? {
   if @has_begun_leg or @has_room_for_pass(job.sector()) { none } else { :ground }
 }
 
-// There's no fault, no plain run and no mud hole, and the arm has slack, as any does whose towers
-// are within 100 mm of their lines.
-spec fn Machine.is_safe_from_faults(self) -> Bool {
-  @mode is not :faulted(_)
-    and (@mode is not :running or @has_open_job())
-    and @ground.has_no_mud_holes()
-    and @arm.has_slack()
-}
-
 // Forgets the water that's owed, and the rest of the current stride.
 fn Machine.drop_owed_water(edit self) {
   @backlog = Backlog()

@@ -107,13 +107,3 @@ spec fn Machine.has_finished_leg(self) -> Bool {
       @backlog.owed_seconds(patch) == 0 and @piped_ml(patch) == due_ml(job, @map, patch)
     }
 }
-
-// What the end tower has gone since `before` is counted in both its stride and its run.
-spec fn Machine.has_moved_on(self, before: Machine) -> Bool {
-  moved_mm = @cycle.moved_mm - before.cycle.moved_mm
-  @arm.tower(7).position_mm == before.arm.tower(7).position_mm + moved_mm * @direction.sign
-    and (if before.travel_left_mm is some(left_mm) {
-      @travel_left_mm is some(now_mm) and now_mm == left_mm - moved_mm
-    })
-    and @cycle.heading == if moved_mm == 0 { before.cycle.heading } else { @direction }
-}

@@ -3,18 +3,6 @@
 
 part of machine
 
-spec fn Machine.has_same_settings(self, before: Machine) -> Bool {
-  identical(@job, before.job) and identical(@map, before.map) and @direction == before.direction
-}
-
-// The end tower is where it was, and has as far to go, under the same settings.
-spec fn Machine.has_same_travel(self, before: Machine) -> Bool {
-  @has_same_settings(before)
-    and @travel_left_mm == before.travel_left_mm
-    and @has_begun_leg == before.has_begun_leg
-    and @arm.tower(7).position_mm == before.arm.tower(7).position_mm
-}
-
 proof fn pulses_add_up(patch: Patch, share: Int, strides: Int, counted: Int) {
   require share >= 0 and counted >= 0
 

@@ -6,9 +6,6 @@ const stride_mm = 250
 pub const stride_seconds = stride_mm / motor_mm_per_second
 const strides_per_sector = sector_mm / stride_mm
 
-// How much of the current cycle is done, and which way the end tower last moved in it.
-data Cycle { seconds: Size = 0, moved_mm: Int = 0, heading: Direction = :forward }
-
 fn Cycle.stride_left_mm(self) -> Int { stride_mm - @moved_mm }
 
 // The sector that this cycle waters. Each gets the same number of strides, since one that crosses
