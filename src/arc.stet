@@ -1,6 +1,7 @@
 // A run of neighboring sectors, and the arm's way to it.
 
 import ./field { Direction, Sector, sector_count, sector_mm }
+import ./stated
 
 const turn_mm = sector_count * sector_mm
 
@@ -26,12 +27,12 @@ pub fn Arc.sector_after(self, crossed: Int, direction: Direction) -> Sector {
 
 // The edge at which the end tower enters a sector.
 pub spec fn entry_mm(sector: Sector, direction: Direction) -> Int {
-  35_000 * if direction == :forward { sector } else { sector + 1 }
+  stated.sector_mm * if direction == :forward { sector } else { sector + 1 }
 }
 
 // Two positions on the end tower's track that are a whole number of turns apart.
 pub spec fn is_same_place(one_mm: Int, other_mm: Int) -> Bool {
-  (one_mm - other_mm).floor_mod(2_520_000) == 0
+  (one_mm - other_mm).floor_mod(stated.turn_mm) == 0
 }
 
 // A move of the end tower along its track.
@@ -62,7 +63,8 @@ pub fn Arc.approach(self, from_mm: Int) -> Approach {
   // No shorter walk, either way, reaches either end.
   claim every walk_mm: Int {
     spec to_mm = from_mm + walk_mm
-    if is_same_place(to_mm, 35_000 * @first) or is_same_place(to_mm, 35_000 * (@last + 1)) {
+    if is_same_place(to_mm, stated.sector_mm * @first)
+        or is_same_place(to_mm, stated.sector_mm * (@last + 1)) {
       max(walk_mm, -walk_mm) >= result.walk.distance_mm
     }
   }

@@ -7,6 +7,7 @@ import ./field {
   Direction, InnerTowerNumber, Patch, Ring, Sector, TowerNumber, rings_per_span, tower_count,
 }
 import ./ground { Grip, Ground, full_grip }
+import ./stated
 
 pub const motor_mm_per_second = 50
 
@@ -114,7 +115,7 @@ pub fn Arm.can_close_up(self, direction: Direction, terrain: Ground) -> Bool {
 
 // Whether a tower is well behind its line, and isn't in a mud hole.
 pub fn Arm.has_straggler(self, direction: Direction, terrain: Ground) -> Bool {
-  claim if terrain.has_no_mud_holes() { result != @lags_at_most(200, direction) }
+  claim if terrain.has_no_mud_holes() { result != @lags_at_most(stated.hold_lag_mm, direction) }
 
   for number in 1..tower_count {
     is_behind = @lag_mm(number, direction) > hold_lag_mm
@@ -125,7 +126,9 @@ pub fn Arm.has_straggler(self, direction: Direction, terrain: Ground) -> Bool {
 }
 
 pub spec fn Arm.is_in_line(self) -> Bool {
-  every number in 1..tower_count { -500 <= @offset_mm(number) <= 500 }
+  every number in 1..tower_count {
+    -stated.max_offset_mm <= @offset_mm(number) <= stated.max_offset_mm
+  }
 }
 
 pub spec fn Arm.is_still(self) -> Bool {
@@ -149,7 +152,7 @@ pub fn Arm.tower_out_of_line(self) -> TowerNumber? {
 pub fn Arm.drive(edit self, direction: Direction, limit_mm: Int, terrain: Ground) -> Int {
   claim @tower(tower_count).position_mm
     == (old self).tower(tower_count).position_mm + result * direction.sign
-  claim result <= limit_mm and result <= 50
+  claim result <= limit_mm and result <= stated.full_step_mm
   claim if limit_mm >= 0 { result >= 0 }
   claim if terrain.has_no_mud_holes() {
     every number in 1..tower_count { @has_followed(old self, number, direction) }

@@ -21,21 +21,26 @@ spec fn Arm.outer_lag_mm(self, number: InnerTowerNumber, direction: Direction) -
   })
 }
 
-// A bound on what a tower loses while its neighbor goes 50 mm. On the wettest ground it still makes
-// 20 mm a second.
-spec fn loss_mm(number: InnerTowerNumber) -> Int { 50 * number / (number + 1) + 1 - 20 }
+// The most that a tower loses in a second when its outer neighbor takes a full step. Its line runs
+// from the pivot, so it moves by `number / (number + 1)` of that step, and rounding can add a
+// millimeter. The tower makes up at least a step on the wettest ground.
+spec fn loss_mm(number: InnerTowerNumber) -> Int {
+  line_step_mm = stated.full_step_mm * number / (number + 1) + 1
+  line_step_mm - stated.wettest_step_mm
+}
 
-// A tower stays within 500 mm, even if it loses all that it can while those beyond it catch up. It
-// may not start until it's 50 mm behind.
+// A tower stays in line, even if it loses all that it can while those beyond it catch up. That
+// takes `outer_lag_mm / full_step_mm` steps, and both sides are multiplied by a step to avoid
+// dividing. It may not start until it's `start_lag_mm` behind.
 spec fn Arm.has_slack_at(self, number: InnerTowerNumber, direction: Direction) -> Bool {
-  loss_mm(number) * @outer_lag_mm(number, direction)
-    <= 50 * (500 - max(@exact_lag_mm(number, direction), 50))
+  room_mm = stated.max_offset_mm - max(@exact_lag_mm(number, direction), stated.start_lag_mm)
+  loss_mm(number) * @outer_lag_mm(number, direction) <= stated.full_step_mm * room_mm
 }
 
 spec fn Arm.has_slack_going(self, direction: Direction) -> Bool {
   opaque
 
-  claim if result { @lags_at_most(500, direction) }
+  claim if result { @lags_at_most(stated.max_offset_mm, direction) }
 
   every number in 1..tower_count { @has_slack_at(number, direction) }
 }
@@ -45,6 +50,7 @@ pub spec fn Arm.has_slack(self) -> Bool {
   @has_slack_going(:forward) and @has_slack_going(:backward)
 }
 
+// README.md gives this 100 mm, as a simpler condition that's enough for slack.
 pub proof fn a_nearly_straight_arm_has_slack(arm: Arm) {
   require every number in 1..tower_count { -100 <= arm.exact_lag_mm(number, :forward) <= 100 }
   claim arm.has_slack()
@@ -55,7 +61,7 @@ spec fn Arm.gone_mm(self, before: Arm, number: TowerNumber, direction: Direction
 }
 
 // What a second does to a tower that isn't in a mud hole. It doesn't pass its line, and it makes at
-// least 20 mm unless it ends up near it.
+// least the wettest ground's step unless it ends up near it.
 spec fn Arm.has_followed(
   self,
   before: Arm,
@@ -63,7 +69,9 @@ spec fn Arm.has_followed(
   direction: Direction,
 ) -> Bool {
   (gone_mm, lag_mm) = (@gone_mm(before, number, direction), @exact_lag_mm(number, direction))
-  0 <= gone_mm <= 50 and (gone_mm == 0 or lag_mm >= 0) and (gone_mm >= 20 or lag_mm < 50)
+  0 <= gone_mm <= stated.full_step_mm
+    and (gone_mm == 0 or lag_mm >= 0)
+    and (gone_mm >= stated.wettest_step_mm or lag_mm < stated.start_lag_mm)
 }
 
 // What that second does to its lag, both ways.
@@ -78,7 +86,8 @@ spec fn Arm.has_lost_little(
     (@gone_mm(before, number, direction), @gone_mm(before, number + 1, direction))
   back = direction.reversed()
   max(lag_mm, 0) <= max(was_mm, 0) + pull_mm - gone_mm
-    and 50 * max(lag_mm, 50) <= 50 * max(was_mm, 50) + loss_mm(number) * pull_mm
+    and stated.full_step_mm * max(lag_mm, stated.start_lag_mm)
+      <= stated.full_step_mm * max(was_mm, stated.start_lag_mm) + loss_mm(number) * pull_mm
     and @exact_lag_mm(number, back) <= max(before.exact_lag_mm(number, back), 0)
 }
 
@@ -89,7 +98,7 @@ proof fn a_follower_loses_little(
   direction: Direction,
 ) {
   require after.has_followed(before, number, direction)
-  require 0 <= after.gone_mm(before, number + 1, direction) <= 50
+  require 0 <= after.gone_mm(before, number + 1, direction) <= stated.full_step_mm
   claim after.has_lost_little(before, number, direction)
 }
 
@@ -107,7 +116,7 @@ proof fn losing_little_keeps_slack(
   (was_mm, outer_mm) =
     (before.outer_lag_mm(number, direction), after.outer_lag_mm(number, direction))
   pull_mm = after.gone_mm(before, number + 1, direction)
-  end_mm = after.gone_mm(before, 7, direction)
+  end_mm = after.gone_mm(before, stated.end_tower, direction)
 
   // The towers beyond it have as much less to make up as its neighbor has gained on the end tower.
   prove outer_mm + pull_mm <= was_mm + end_mm by { cases number }
@@ -117,17 +126,23 @@ proof fn losing_little_keeps_slack(
 
   prove after.has_lost_little(before, number, direction)
 
-  // If the end tower moved, there was slack to spare.
+  // If the end tower moved, it wasn't held. So this tower had all the room from a hold to a fault.
   if end_mm > 0 {
-    prove loss_mm(number) * (was_mm + end_mm) <= 50 * 300 by { cases number }
-    prove before.exact_lag_mm(number, direction) <= 200
+    room_mm = stated.max_offset_mm - stated.hold_lag_mm
+    prove loss_mm(number) * (was_mm + end_mm) <= stated.full_step_mm * room_mm by { cases number }
+    prove before.exact_lag_mm(number, direction) <= stated.hold_lag_mm
   }
 }
 
-// The end tower went at most 50 mm, and not at all if a tower was over 200 mm behind. The rest
-// followed.
+// The end tower took at most a full step, and none if it had to be held. The rest followed.
 pub spec fn Arm.has_kept_together(self, before: Arm, direction: Direction) -> Bool {
-  0 <= @gone_mm(before, 7, direction) <= (if before.lags_at_most(200, direction) { 50 } else { 0 })
+  limit_mm = if before.lags_at_most(stated.hold_lag_mm, direction) {
+    stated.full_step_mm
+  } else {
+    0
+  }
+
+  0 <= @gone_mm(before, stated.end_tower, direction) <= limit_mm
     and every number in 1..tower_count { @has_followed(before, number, direction) }
 }
 

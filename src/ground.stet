@@ -1,6 +1,7 @@
 // How wet each patch is, and how well the wheels grip.
 
 import ./field { Patch, Sector, TowerNumber, ml_per_mm, patch_count, ring_count, sector_count }
+import ./stated
 
 // What lands on a patch that's this wet runs off.
 const saturated_mm = 30
@@ -41,7 +42,7 @@ pub fn Ground.soak(edit self, patch: Patch, landed_ml: Int) -> Int {
       == (old self).held_ml(other) + if other == patch { landed_ml - result } else { 0 }
   }
 
-  claim result == 0 or @held_ml(patch) == 30 * ml_per_mm(patch.ring)
+  claim result == 0 or @held_ml(patch) == stated.saturated_mm * ml_per_mm(patch.ring)
 
   soaked_ml = min(landed_ml, @room_ml(patch))
   @water_ml[patch.index()] += soaked_ml
@@ -70,12 +71,12 @@ pub fn Ground.has_mud_hole(self, tower: TowerNumber, sector: Sector) -> Bool {
 }
 
 pub spec fn Ground.has_no_mud_holes(self) -> Bool {
-  every _, grip in @mud_holes { grip == 100 }
+  every _, grip in @mud_holes { grip == stated.full_grip }
 }
 
 // A tower's wheels run on the outermost ring of its span.
 pub fn Ground.grip(self, tower: TowerNumber, sector: Sector) -> Grip {
-  claim if @has_no_mud_holes() { result >= 40 }
+  claim if @has_no_mud_holes() { result >= stated.wettest_grip }
 
   ring = tower * field.rings_per_span - 1
   excess_ml = max(@held_ml(Patch { sector, ring }) - firm_mm * ml_per_mm(ring), 0)

@@ -4,6 +4,7 @@
 import ./arc { Arc, entry_mm, is_same_place }
 import ./field { Direction, Patch, Sector, ml_per_mm, ring_count, sector_count }
 import ./prescription { DepthMm, Prescription }
+import ./stated
 import ./wind { WindKmh }
 
 // Dry ground has room for the deepest pass.
@@ -94,7 +95,9 @@ pub spec fn Job.passes_over(self, sector: Sector) -> Int {
   claim 0 <= result <= @passes
 
   Arc { first, last } = @order.arc
-  earlier = (if @direction == :forward { sector - first } else { last - sector }).floor_mod(72)
+  earlier = (if @direction == :forward { sector - first } else { last - sector }).floor_mod(
+    stated.sector_count
+  )
   if @stage is :positioning or not @order.arc.has(sector) {
     0
   } else if earlier <= @crossed {
@@ -121,7 +124,7 @@ pub proof fn shares_add_up(job: Job, depth_mm: DepthMm, count: Int) {
 // Where the end tower will be when this leg ends.
 pub spec fn Job.leg_end_mm(self) -> Int {
   entry_mm(@sector(), @direction)
-    + if @stage is :positioning { 0 } else { 35_000 * @direction.sign }
+    + if @stage is :positioning { 0 } else { stated.sector_mm * @direction.sign }
 }
 
 // The next leg begins where the last one ended, and is one more pass over just its own sector. The

@@ -24,6 +24,7 @@ import ./ground { Grip, Ground, full_grip }
 import ./job as jobs { Job, Order, Reading }
 import ./ledger { Ledger }
 import ./prescription { DepthMm, Prescription }
+import ./stated
 import ./wind { Wind, WindKmh }
 
 // How far a run goes before it parks: up to a hundred turns.
@@ -61,7 +62,7 @@ pub fn Machine.set_wind(edit self, kmh: WindKmh) {
 }
 
 pub fn Machine.set_mud_hole(edit self, tower: TowerNumber, sector: Sector, grip: Grip) {
-  claim if grip == 100 and (old self).is_safe_from_faults() { @is_safe_from_faults() }
+  claim if grip == stated.full_grip and (old self).is_safe_from_faults() { @is_safe_from_faults() }
 
   @ground.set_mud_hole(tower, sector, grip)
 }
@@ -73,7 +74,7 @@ pub fn Machine.start(edit self, direction: Direction, degrees: Degrees?) fails R
   claim if fails { identical(self, old self) }
   claim if succeeds {
     @mode is :running and @direction == direction and match degrees {
-      some(turned) => @travel_left_mm is some(left) and left == turned * 7000
+      some(turned) => @travel_left_mm is some(left) and left == turned * stated.degree_mm
       none => @travel_left_mm is none
     }
   }

@@ -3,10 +3,8 @@
 
 part of machine
 
-spec fn nozzle_ml(patch: Patch) -> Int { 64 * (2 * patch.ring + 1) }
-
 spec fn flow_ml(is_on: [Bool]) -> Int {
-  range_list(0, is_on.size).sum(ring => if is_on[ring] { 64 * (2 * ring + 1) } else { 0 })
+  range_list(0, is_on.size).sum(ring => if is_on[ring] { stated.nozzle_ml(ring) } else { 0 })
 }
 
 // What has left the pipe for each patch since the latest job began, before wind and runoff.
@@ -26,7 +24,9 @@ spec fn Machine.books(self) -> Books {
   Books { piped: @piped, backlog: @backlog, ground: @ground, runoff_ml: @ledger.runoff_ml }
 }
 
-spec fn Books.owed_ml(self, patch: Patch) -> Int { @backlog.owed_seconds(patch) * nozzle_ml(patch) }
+spec fn Books.owed_ml(self, patch: Patch) -> Int {
+  @backlog.owed_seconds(patch) * stated.nozzle_ml(patch.ring)
+}
 
 // What a patch will have had, and the room that it will have left, once it's owed nothing.
 spec fn Books.promised_ml(self, patch: Patch) -> Int { @piped.ml[patch.index()] + @owed_ml(patch) }

@@ -23,10 +23,12 @@ pub fn Machine.cycle_seconds(self) -> Int {
 fn Machine.advance_cycle(edit self) {
   // A cycle counts each second once, and lasts for its whole stride and for every patch's pulse.
   claim @cycle == Cycle { ..old @cycle, seconds: old @cycle.seconds + 1 }
-    or (@cycle == Cycle {} and old @cycle.moved_mm == 250 and every ring in 0..ring_count {
-      spec patch = Patch { sector: (old self).stride_sector(), ring }
-      (old self).dose_mm(patch) <= old @cycle.seconds + 1
-    })
+    or (@cycle == Cycle {}
+      and old @cycle.moved_mm == stated.stride_mm
+      and every ring in 0..ring_count {
+        spec patch = Patch { sector: (old self).stride_sector(), ring }
+        (old self).dose_mm(patch) <= old @cycle.seconds + 1
+      })
 
   claim if (old self).has_job_on_plan(old @cycle.seconds + 1) and not (old self).has_reached_arc() {
     @is_on_plan() and @has_kept_to_job(old self)

@@ -41,7 +41,7 @@ spec fn Machine.has_same_run(self, before: Machine) -> Bool {
 // What a second of a flush pipes to a patch.
 spec fn Machine.flush_ml(self, patch: Patch) -> Int {
   is_under = patch.sector == field.sector_at(@arm.sprinkler_bearing(patch.ring))
-  if is_under and @map.wanted(patch) is not :excluded { nozzle_ml(patch) } else { 0 }
+  if is_under and @map.wanted(patch) is not :excluded { stated.nozzle_ml(patch.ring) } else { 0 }
 }
 
 // Just this many seconds of the flush that `before` was in have been given, as extra water. If that

@@ -36,23 +36,24 @@ spec fn is_crossing(job: Job, patch: Patch) -> Bool {
 
 // How far this leg had to go when the current stride began.
 spec fn Machine.unfinished_strides_mm(self) -> Int { (@travel_left_mm else 0) + @cycle.moved_mm }
+spec fn Machine.unfinished_strides(self) -> Int { @unfinished_strides_mm() / stated.stride_mm }
 
 // The leg will end on its edge, and a pass has a whole number of strides to take.
 spec fn Machine.is_on_course(self, job: Job) -> Bool {
   opaque
   @travel_left_mm is some(left_mm)
-    and is_same_place(@arm.tower(7).position_mm + left_mm * @direction.sign, job.leg_end_mm())
+    and is_same_place(@end_tower_mm() + left_mm * @direction.sign, job.leg_end_mm())
     and (job.stage is :positioning
       or (@direction == job.direction
-        and @unfinished_strides_mm() % 250 == 0
-        and 250 <= @unfinished_strides_mm() <= 35_000
+        and @unfinished_strides_mm() % stated.stride_mm == 0
+        and stated.stride_mm <= @unfinished_strides_mm() <= stated.sector_mm
         and (@cycle.moved_mm == 0 or @cycle.heading == @direction)))
 }
 
 // What this leg has yet to call for on a patch, after `counted` seconds of the cycle.
 spec fn Machine.uncalled_ml(self, job: Job, patch: Patch, counted: Int) -> Int {
   if is_crossing(job, patch) {
-    pulses_ml(patch, job.share_mm(@map.wanted(patch).mm()), @unfinished_strides_mm() / 250, counted)
+    pulses_ml(patch, job.share_mm(@map.wanted(patch).mm()), @unfinished_strides(), counted)
   } else {
     0
   }
@@ -61,7 +62,7 @@ spec fn Machine.uncalled_ml(self, job: Job, patch: Patch, counted: Int) -> Int {
 // What some strides call for on a patch, less the first `counted` seconds of the first.
 spec fn pulses_ml(patch: Patch, share: Int, strides: Int, counted: Int) -> Int {
   opaque
-  (strides * share - min(counted, share)) * nozzle_ml(patch)
+  (strides * share - min(counted, share)) * stated.nozzle_ml(patch.ring)
 }
 
 // The rest of the leg will give a patch just what it's due. The ground has room for that, unless
@@ -72,7 +73,10 @@ spec fn Machine.will_get_its_due(self, job: Job, patch: Patch, counted: Int) -> 
   @books().promised_ml(patch) + uncalled_ml == due_ml(job, @map, patch)
     and (owed == 0 or is_crossing(job, patch))
     and (@books().spare_ml(patch) >= uncalled_ml
-      or (not @has_begun_leg and @travel_left_mm == 35_000 and counted == 0 and owed == 0))
+      or (not @has_begun_leg
+        and @travel_left_mm == stated.sector_mm
+        and counted == 0
+        and owed == 0))
 }
 
 // A job is open, and is on its plan after `counted` seconds of the cycle.
@@ -101,9 +105,7 @@ spec fn Machine.has_room_for_leg(self) -> Bool {
 // The arm is on the leg's last edge, and every patch has had all that it's due.
 spec fn Machine.has_finished_leg(self) -> Bool {
   opaque
-  @job is some(job)
-    and is_same_place(@arm.tower(7).position_mm, job.leg_end_mm())
-    and every patch: Patch {
-      @backlog.owed_seconds(patch) == 0 and @piped_ml(patch) == due_ml(job, @map, patch)
-    }
+  @job is some(job) and is_same_place(@end_tower_mm(), job.leg_end_mm()) and every patch: Patch {
+    @backlog.owed_seconds(patch) == 0 and @piped_ml(patch) == due_ml(job, @map, patch)
+  }
 }

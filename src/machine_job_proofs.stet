@@ -7,11 +7,11 @@ proof fn pulses_add_up(patch: Patch, share: Int, strides: Int, counted: Int) {
   require share >= 0 and counted >= 0
 
   spec left_ml = pulses_ml(patch, share, strides, counted)
-  claim pulses_ml(patch, share, 140, 0) == share * ml_per_mm(patch.ring)
+  claim pulses_ml(patch, share, stated.strides_per_sector, 0) == share * ml_per_mm(patch.ring)
   claim pulses_ml(patch, share, 0, 0) == 0
   claim if strides >= 1 { left_ml >= 0 }
   claim pulses_ml(patch, share, strides, counted + 1)
-    == left_ml - if counted < share { nozzle_ml(patch) } else { 0 }
+    == left_ml - if counted < share { stated.nozzle_ml(patch.ring) } else { 0 }
   claim if counted >= share { left_ml == pulses_ml(patch, share, strides - 1, 0) }
 }
 
@@ -30,12 +30,7 @@ proof fn none_gets_too_much(machine: Machine) {
     } by {
       depth = machine.map.wanted(patch).mm()
       prove machine.will_get_its_due(job, patch, machine.cycle.seconds)
-      pulses_add_up(
-        patch,
-        job.share_mm(depth),
-        machine.unfinished_strides_mm() / 250,
-        machine.cycle.seconds,
-      )
+      pulses_add_up(patch, job.share_mm(depth), machine.unfinished_strides(), machine.cycle.seconds)
       prove machine.piped_ml(patch) <= due_ml(job, machine.map, patch)
       jobs.shares_add_up(job, depth, job.passes_over(patch.sector))
       prove job.shares_mm(depth, job.passes_over(patch.sector))
@@ -50,7 +45,7 @@ proof fn work_has_room(machine: Machine, job: Job, patch: Patch) {
   require machine.is_on_course(job) and machine.will_get_its_due(job, patch, machine.cycle.seconds)
   claim machine.books().spare_ml(patch) >= machine.uncalled_ml(job, patch, machine.cycle.seconds)
 
-  pulses_add_up(patch, job.share_mm(machine.map.wanted(patch).mm()), 140, 0)
+  pulses_add_up(patch, job.share_mm(machine.map.wanted(patch).mm()), stated.strides_per_sector, 0)
 }
 
 // Drying, the wind and the inner towers' moves don't matter to the plan.
@@ -114,9 +109,14 @@ proof fn calling_follows_plan(before: Machine, after: Machine, sector: Sector) {
       after.will_get_its_due(job, patch, counted + 1) and after.books().spare_ml(patch) >= 0
     } by {
       share = job.share_mm(before.map.wanted(patch).mm())
-      pulses_add_up(patch, share, before.unfinished_strides_mm() / 250, counted)
-      pulses_add_up(patch, share, before.unfinished_strides_mm() / 250, counted + 1)
-      added_ml = if is_crossing(job, patch) and counted < share { nozzle_ml(patch) } else { 0 }
+      pulses_add_up(patch, share, before.unfinished_strides(), counted)
+      pulses_add_up(patch, share, before.unfinished_strides(), counted + 1)
+      added_ml = if is_crossing(job, patch) and counted < share {
+        stated.nozzle_ml(patch.ring)
+      } else {
+        0
+      }
+
       prove before.called_seconds(patch)
         == if is_crossing(job, patch) and counted < share { 1 } else { 0 }
       prove after.books().owed_ml(patch) == before.books().owed_ml(patch) + added_ml
@@ -150,7 +150,8 @@ proof fn ending_a_cycle_follows_plan(before: Machine, after: Machine) {
   require after.has_same_travel(before) and identical(after.books(), before.books())
   require before.is_stride_over() and before.cycle.seconds >= before.cycle_seconds()
   require not before.is_finishing()
-  require after.cycle == if before.cycle.moved_mm == 250 { Cycle {} } else { before.cycle }
+  require after.cycle
+    == if before.cycle.moved_mm == stated.stride_mm { Cycle {} } else { before.cycle }
   claim if before.has_job_on_plan(before.cycle.seconds) and not before.has_reached_arc() {
     after.cycle == Cycle {}
       and if after.travel_left_mm == 0 {
@@ -163,7 +164,7 @@ proof fn ending_a_cycle_follows_plan(before: Machine, after: Machine) {
   counted = before.cycle.seconds
   if before.job is some(job) and before.has_job_on_plan(counted) and not before.has_reached_arc() {
     prove before.is_on_course(job)
-    prove before.cycle.moved_mm == 250
+    prove before.cycle.moved_mm == stated.stride_mm
     if job.stage is :crossing { strides_keep_to_the_leg(before, job) }
     prove every patch: Patch {
       after.uncalled_ml(job, patch, 0) == before.uncalled_ml(job, patch, counted)
@@ -173,7 +174,7 @@ proof fn ending_a_cycle_follows_plan(before: Machine, after: Machine) {
         before.dose_mm(Patch { sector: before.stride_sector(), ring: patch.ring }) <= counted
       }
 
-      pulses_add_up(patch, share, before.unfinished_strides_mm() / 250, counted)
+      pulses_add_up(patch, share, before.unfinished_strides(), counted)
     }
 
     if after.travel_left_mm == 0 {
@@ -217,9 +218,10 @@ proof fn next_leg_follows_plan(before: Machine, after: Machine) {
     and after.job is some(job)
     and job.is_a_leg_on_from(was)
     and after.direction == job.direction
-    and (job.stage is :done(_) or (after.travel_left_mm == 35_000 and not after.has_begun_leg))
+    and (job.stage is :done(_)
+      or (after.travel_left_mm == stated.sector_mm and not after.has_begun_leg))
   require identical(after.map, before.map) and identical(after.books(), before.books())
-  require after.arm.tower(7).position_mm == before.arm.tower(7).position_mm
+  require after.end_tower_mm() == before.end_tower_mm()
   claim if before.has_finished_leg() and after.cycle == Cycle {} {
     after.is_on_plan() and after.has_given_its_depths()
   }
@@ -234,7 +236,7 @@ proof fn next_leg_follows_plan(before: Machine, after: Machine) {
         depth = after.map.wanted(patch).mm()
         count = was.passes_over(patch.sector)
         jobs.shares_add_up(job, depth, 0)
-        pulses_add_up(patch, job.share_mm(depth), 140, 0)
+        pulses_add_up(patch, job.share_mm(depth), stated.strides_per_sector, 0)
         prove was.shares_mm(depth, count) == job.shares_mm(depth, count)
         prove due_ml(job, after.map, patch)
           == due_ml(was, after.map, patch) + after.uncalled_ml(job, patch, 0)

@@ -32,9 +32,9 @@ pub type Machine {
   piped: ProofOnly<Piped> = proof_only(Piped {}),
 }
   // ---- Modes ----
+  //
   // Only a start, a new job or a resume sets it running, only a flush sets it flushing, and only a
-  // repair clears a fault. `switch_to` sets whichever mode it's given, so its callers answer for
-  // it.
+  // repair clears a fault. `switch_to` sets any mode that it's given, so its callers answer for it.
   claim every method except [start, begin_job, resume_job, switch_to] {
     old @mode is :running or @mode is not :running
   }
@@ -83,7 +83,7 @@ pub type Machine {
   // ---- Strides ----
 
   // The end tower never overshoots a stride or a run.
-  claim 0 <= @cycle.moved_mm <= 250 and (@travel_left_mm else 0) >= 0
+  claim 0 <= @cycle.moved_mm <= stated.stride_mm and (@travel_left_mm else 0) >= 0
 
   // No other command begins the cycle again, which would repeat its pulses.
   claim every method except [
@@ -112,7 +112,7 @@ pub type Machine {
     cancel_job,
     drop_owed_water,
   ] {
-    if old @cycle.moved_mm == 250 { @stride_sector() == (old self).stride_sector() }
+    if old @cycle.moved_mm == stated.stride_mm { @stride_sector() == (old self).stride_sector() }
   }
 
   // ---- Water that's owed ----

@@ -18,7 +18,7 @@ fn Machine.travel(edit self) {
   claim @has_moved_on(old self)
 
   // There are no false alarms.
-  claim (@mode is :running) == (@arm.is_in_line() and @arm.grip(7, @ground) > 0)
+  claim (@mode is :running) == (@arm.is_in_line() and @arm.grip(stated.end_tower, @ground) > 0)
 
   @is_valve_on = every_valve_off
   moved_mm = @arm.drive(@direction, @step_limit_mm(), @ground)
@@ -41,16 +41,19 @@ spec fn Machine.is_safe_from_faults(self) -> Bool {
     and @arm.has_slack()
 }
 
+spec fn Machine.end_tower_mm(self) -> Int { @arm.tower(stated.end_tower).position_mm }
+
 // What the end tower has gone since `before` is counted in both its stride and its run.
 spec fn Machine.has_moved_on(self, before: Machine) -> Bool {
   moved_mm = @cycle.moved_mm - before.cycle.moved_mm
-  @arm.tower(7).position_mm == before.arm.tower(7).position_mm + moved_mm * @direction.sign
+  @end_tower_mm() == before.end_tower_mm() + moved_mm * @direction.sign
     and (if before.travel_left_mm is some(left_mm) {
       @travel_left_mm is some(now_mm) and now_mm == left_mm - moved_mm
     })
     and @cycle.heading == if moved_mm == 0 { before.cycle.heading } else { @direction }
 }
 
+// The job, the map and the direction are as they were.
 spec fn Machine.has_same_settings(self, before: Machine) -> Bool {
   identical(@job, before.job) and identical(@map, before.map) and @direction == before.direction
 }
@@ -60,5 +63,5 @@ spec fn Machine.has_same_travel(self, before: Machine) -> Bool {
   @has_same_settings(before)
     and @travel_left_mm == before.travel_left_mm
     and @has_begun_leg == before.has_begun_leg
-    and @arm.tower(7).position_mm == before.arm.tower(7).position_mm
+    and @end_tower_mm() == before.end_tower_mm()
 }

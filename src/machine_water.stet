@@ -74,7 +74,7 @@ fn Machine.pour(edit self, patch: Patch) {
   proved require @mode is :flushing(_) or (@mode is :running and @map.wanted(patch).mm() > 0)
   claim every other: Patch {
     @piped_ml(other)
-      == (old self).piped_ml(other) + if other == patch { nozzle_ml(patch) } else { 0 }
+      == (old self).piped_ml(other) + if other == patch { stated.nozzle_ml(patch.ring) } else { 0 }
   }
 
   pumped_ml = nozzle_ml_per_second(patch.ring)
@@ -87,8 +87,8 @@ fn Machine.pour(edit self, patch: Patch) {
 // Gives a patch one of the seconds that it's owed.
 fn Machine.sprinkle(edit self, patch: Patch) {
   proved require @mode is :running and @backlog.owed_seconds(patch) > 0
-  claim @ledger.meter_ml == old @ledger.meter_ml + nozzle_ml(patch)
-  claim @piped_ml(patch) == (old self).piped_ml(patch) + nozzle_ml(patch)
+  claim @ledger.meter_ml == old @ledger.meter_ml + stated.nozzle_ml(patch.ring)
+  claim @piped_ml(patch) == (old self).piped_ml(patch) + stated.nozzle_ml(patch.ring)
   claim every other: Patch {
     @backlog.owed_seconds(other)
       == (old @backlog).owed_seconds(other) - if other == patch { 1 } else { 0 }
