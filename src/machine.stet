@@ -65,6 +65,7 @@ pub fn Machine.set_mud_hole(edit self, tower: TowerNumber, sector: Sector, grip:
   claim if grip == stated.full_grip and (old self).is_safe_from_faults() { @is_safe_from_faults() }
 
   @ground.set_mud_hole(tower, sector, grip)
+  proof resting_follows_plan(old self, self)
 }
 
 // Without `degrees`, it circles until it's stopped. The cycle carries on from where it was, since
@@ -92,6 +93,7 @@ pub fn Machine.stop(edit self) {
   claim @mode == if old @mode is :running | :flushing(_) { :stopped } else { old @mode }
 
   if @mode is not :faulted(_) { @switch_to(:stopped) }
+  proof resting_follows_plan(old self, self)
 }
 
 // A crew fills the mud holes that the towers stand in, and straightens the arm.

@@ -17,6 +17,7 @@ pub fn Machine.begin_flush(edit self, seconds: FlushSeconds) fails Refusal {
   claim if fails { identical(self, old self) }
   claim @has_same_run(old self) and @seconds == old @seconds
 
+  proof none_gets_too_much(self)
   if @mode is :faulted(_) { fail :needs_repair }
   if @has_open_job() { fail :job_open }
   @switch_to(:flushing(seconds))

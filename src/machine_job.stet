@@ -62,6 +62,7 @@ pub fn Machine.begin_job(edit self, order: Order) fails Refusal {
     identical(@map, old @map) and every patch: Patch { @piped_ml(patch) == 0 }
   }
 
+  proof none_gets_too_much(self)
   if @mode is :faulted(_) { fail :needs_repair }
   if @has_open_job() { fail :job_open }
   approach = order.arc.approach(@arm.tower(tower_count).position_mm)
