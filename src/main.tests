@@ -108,7 +108,27 @@ test "polls show where the towers are" {
   })
 }
 
-test "the session in README.md gets the reply that's shown there" {
+test "README.md's job waters the map to the end, and gets the reply that's shown there" {
+  with_server("0", () => {
+    var grower = Grower {}
+    grower.change(["map 0-71/0-27=8 2-3/8-11=x", "wind 12", "job 0 71 8", "skip 86400"])
+    expect send("ann", "5 progress") == """
+      ok 5
+      state done
+      pass 1 of 1
+      began 0
+      ended 80659
+      planned_l 4034723.840
+      meter_l 4034723.840
+      map_l 3792640.419
+      wind_l 242083.421
+
+      """
+    expect poll("sector 2", "applied_l").words().list()[8..12].all(liters => liters == "0.000")
+  })
+}
+
+test "README.md's fault gets the reply that's shown there" {
   with_server("0", () => {
     var grower = Grower {}
     grower.change(["map 0-71/0-27=10 2-3/8-11=x", "wind 12", "mud 5 6 0"])
