@@ -29,7 +29,6 @@ proof fn none_gets_too_much(machine: Machine) {
         <= jobs.arc_depth_mm(job.order.arc, machine.map, patch) * ml_per_mm(patch.ring)
     } by {
       depth = machine.map.wanted(patch).mm()
-      prove machine.will_get_its_due(job, patch, machine.cycle.seconds)
       pulses_add_up(patch, job.share_mm(depth), machine.unfinished_strides(), machine.cycle.seconds)
       prove machine.piped_ml(patch) <= due_ml(job, machine.map, patch)
       jobs.shares_add_up(job, depth, job.passes_over(patch.sector))
@@ -248,9 +247,6 @@ proof fn next_leg_follows_plan(before: Machine, after: Machine) {
       prove every patch: Patch {
         after.piped_ml(patch)
           == jobs.arc_depth_mm(job.order.arc, after.map, patch) * ml_per_mm(patch.ring)
-      } by {
-        jobs.shares_add_up(was, after.map.wanted(patch).mm(), 0)
-        prove after.piped_ml(patch) == due_ml(was, after.map, patch)
       }
     }
   }

@@ -24,7 +24,6 @@ fn Machine.travel(edit self) {
   moved_mm = @arm.drive(@direction, @step_limit_mm(), @ground)
   prove if (old self).is_safe_from_faults() { @arm.has_kept_together(old @arm, @direction) }
   proof arm.keeping_together_keeps_slack(old @arm, @arm, @direction)
-  prove if (old self).is_safe_from_faults() { @arm.has_slack() }
   @cycle.moved_mm += moved_mm
   if moved_mm > 0 { @cycle.heading = @direction }
   @travel_left_mm = @travel_left_mm.map(left => left - moved_mm)
