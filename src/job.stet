@@ -95,12 +95,10 @@ pub spec fn Job.passes_over(self, sector: Sector) -> Int {
   claim 0 <= result <= @passes
 
   Arc { first, last } = @order.arc
-  earlier = (if @direction == :forward { sector - first } else { last - sector }).floor_mod(
-    stated.sector_count
-  )
+  from_start = if @direction == :forward { sector - first } else { last - sector }
   if @stage is :positioning or not @order.arc.has(sector) {
     0
-  } else if earlier <= @crossed {
+  } else if from_start.floor_mod(stated.sector_count) <= @crossed {
     @pass
   } else {
     @pass - 1
